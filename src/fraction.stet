@@ -1,0 +1,44 @@
+// Exact fractions, and the simplest one in a range.
+
+pub data Fraction { numerator: i128, denominator: i128 } where denominator > 0
+
+// The fractions that are above `low` and below `high`, or just above `low` if there's no `high`.
+pub data Range { low: Fraction, high: Fraction? } where low.numerator >= 0
+
+pub fn Fraction.new(numerator: i128, denominator: i128) -> Fraction {
+  require denominator > 0
+
+  Fraction { numerator, denominator }
+}
+
+pub fn Fraction.is_below(self, other: Fraction) -> Bool {
+  @numerator * other.denominator < other.numerator * @denominator
+}
+
+pub fn Range.has(self, fraction: Fraction) -> Bool {
+  if @high is some(high) and not fraction.is_below(high) { return false }
+  @low.is_below(fraction)
+}
+
+// Returns the fraction in the range that has the smallest denominator, and of those the lowest.
+//
+// Each call finds one term of its continued fraction. The numbers shrink as in Euclid's algorithm,
+// so 64-bit ones take fewer than 100 calls.
+pub fn Range.simplest(self) -> Fraction {
+  require if @high is some(high) { @low.is_below(high) }
+
+  whole = @low.numerator / @low.denominator
+  high = @high else return Fraction(whole + 1, 1)
+  high_rest = high.numerator - whole * high.denominator
+  if high_rest > high.denominator { return Fraction(whole + 1, 1) }
+
+  // The range has no whole number. Take away the whole part, and turn the rest upside down.
+  low_rest = @low.numerator - whole * @low.denominator
+  inverted = Range {
+    low: Fraction(high.denominator, high_rest),
+    high: if low_rest > 0 { Fraction(@low.denominator, low_rest) } else { none },
+  }
+
+  rest = inverted.simplest()
+  Fraction(whole * rest.numerator + rest.denominator, rest.numerator)
+}
