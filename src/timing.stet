@@ -1,0 +1,49 @@
+// A rate and an offset, which together say exactly when each frame of a stretch was taken.
+import ./fraction { Fraction }
+import ./frames { Frame, Slot, TicksPerSecond, Time }
+
+// So many frames in so many seconds, in lowest terms. The limits follow from those on frames.
+pub data Rate { frames: RateFrames, seconds: u64 } where seconds > 0
+type RateFrames = Int where 1 <= it <= 9_000_000_000_000_000_000
+
+pub fn Rate.of(fraction: Fraction) -> Rate {
+  Rate { frames: Int(fraction.numerator), seconds: u64(fraction.denominator) }
+}
+
+pub fn Rate.fraction(self) -> Fraction { Fraction(@frames, @seconds) }
+
+// The frame in slot n is at exactly
+//
+//     first_time + (shift + n * ticks_per_second * rate.seconds) / rate.frames
+//
+// ticks. To stay with whole numbers, this file counts in parts, of which a tick has `rate.frames`.
+pub data Timing { ticks_per_second: TicksPerSecond, rate: Rate, first_time: Time, shift: Int }
+
+// How many parts a frame's timestamp is later than its exact time.
+fn Timing.error(self, frame: Frame) -> i128 {
+  stamped = i128(frame.time - @first_time) * @rate.frames
+  stamped - i128(frame.slot * @ticks_per_second) * @rate.seconds - @shift
+}
+
+// Finds an offset with which the rate gives back every frame's timestamp, if there is one.
+pub fn fit(frames: [Frame], ticks_per_second: TicksPerSecond, rate: Rate) -> Timing? {
+  require frames.size > 0, frames[0].slot == 0
+
+  unshifted = Timing { ticks_per_second, rate, first_time: frames[0].time, shift: 0 }
+  var least = i128(0), most = i128(0)
+  for frame in frames {
+    error = unshifted.error(frame)
+    least = min(least, error)
+    most = max(most, error)
+  }
+
+  tick = rate.frames
+  if most - least >= tick { return none }
+
+  // The errors are all multiples of `grain`. A shift that's one too puts some frame of the clock
+  // exactly on a tick, as it is in a clip that was cut from a recording that began at 0.
+  grain = tick.gcd(ticks_per_second)
+  half = tick / grain / 2 * grain
+  shift = max(most - half, min(0, least + tick - grain - half))
+  Timing { ..unshifted, shift: Int(shift) }
+}
