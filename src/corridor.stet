@@ -1,0 +1,121 @@
+// Narrows the set of steady clocks that could have stamped some frames, one frame at a time.
+//
+// Plot time against slot. A steady clock is a straight line, which has to pass through a gate one
+// tick high at each frame. Any two frames limit its slope, the period, and it's enough to keep the
+// pair that limits it most from each side. A new frame can only make such a pair with a corner of
+// the convex hull of the earlier ones, and each corner is added and removed once. So a frame takes
+// constant time on average (O'Rourke, "An on-line algorithm for fitting straight lines between data
+// ranges", 1981).
+import ./fraction { Fraction, Range }
+import ./frames { Frame, TicksPerSecond, max_frames, max_time }
+
+// Ticks for each slot.
+data Slope { rise: Rise, run: Run }
+type Rise = Int where -2 * max_time - 1 <= it <= 2 * max_time + 1
+type Run = Int where 0 < it <= 2 * max_frames
+
+fn Slope.is_below(self, other: Slope) -> Bool { i128(@rise) * other.run < i128(other.rise) * @run }
+
+// The lower limit on the period is the upper limit upside down, so one piece of code keeps both.
+type Side = upper | lower
+
+fn Side.rise(self, from: Frame, to: Frame) -> Int {
+  match self {
+    :upper => to.time - from.time
+    :lower => from.time - to.time
+  }
+}
+
+fn Side.slope(self, from: Frame, to: Frame) -> Slope {
+  Slope { rise: @rise(from, to), run: to.slot - from.slot }
+}
+
+// The slope from the bottom of one frame's gate to the top of a later one's. No clock is as steep.
+fn Side.steepest(self, from: Frame, to: Frame) -> Slope {
+  Slope { rise: @rise(from, to) + 1, run: to.slot - from.slot }
+}
+
+// The pair of frames that limits the period most from one side. `hull` has the frames at which a
+// tighter pair could start, in order.
+type Limit { side: Side, from: Frame, to: Frame, hull: Deque<Frame> }
+
+fn Limit.slope(self) -> Slope { @side.steepest(@from, @to) }
+
+// Whether even the steepest line passes below a later frame's gate.
+fn Limit.excludes(self, frame: Frame) -> Bool {
+  needed = Slope { rise: @side.rise(@to, frame) - 1, run: frame.slot - @to.slot }
+  not needed.is_below(@slope())
+}
+
+// Lowers the limit if its line passes above a later frame's gate, and returns whether it did.
+fn Limit.tighten(edit self, frame: Frame) -> Bool {
+  if not @side.slope(@to, frame).is_below(@slope()) { return false }
+
+  while @hull.size > 1 {
+    if @side.steepest(@hull[0], frame).is_below(@side.steepest(@hull[1], frame)) { break }
+    @hull.pop_front()
+  }
+
+  @from = @hull[0]
+  @to = frame
+  true
+}
+
+fn Limit.add_corner(edit self, frame: Frame) {
+  while @hull.size > 1 {
+    before = @hull[@hull.size - 2]
+    corner = @hull[@hull.size - 1]
+    if @side.slope(corner, frame).is_below(@side.slope(before, corner)) { break }
+    @hull.pop_back()
+  }
+
+  @hull.push_back(frame)
+}
+
+// Two or more frames that some steady clock could have stamped.
+pub type Corridor { pub readonly frames: List<Frame>, upper: Limit, lower: Limit }
+
+pub fn Corridor.new(from: Frame, to: Frame) -> Corridor {
+  require from.slot < to.slot, from.time <= to.time
+
+  Corridor {
+    frames: [from, to],
+    upper: Limit { side: :upper, from, to, hull: Deque.of([from, to]) },
+    lower: Limit { side: :lower, from, to, hull: Deque.of([from, to]) },
+  }
+}
+
+pub fn Corridor.last(self) -> Frame { @frames[@frames.size - 1] }
+
+// Whether a steady clock could have stamped this frame too.
+pub fn Corridor.admits(self, frame: Frame) -> Bool {
+  require frame.slot > @last().slot
+
+  frame.time >= @last().time and not @upper.excludes(frame) and not @lower.excludes(frame)
+}
+
+// Adds a frame that it admits.
+pub fn Corridor.add(edit self, frame: Frame) {
+  require frame.slot > @last().slot
+
+  // An edge of a gate that cuts off no line now never will, so it's left out of the hull.
+  top_cuts = @upper.tighten(frame)
+  bottom_cuts = @lower.tighten(frame)
+  if top_cuts { @lower.add_corner(frame) }
+  if bottom_cuts { @upper.add_corner(frame) }
+  @frames.push(frame)
+}
+
+// The rates that fit, in frames a second.
+pub fn Corridor.rates(self, ticks_per_second: TicksPerSecond) -> Range {
+  longest = @upper.slope()
+  shortest = @lower.slope()  // This is upside down.
+  Range {
+    low: Fraction(ticks_per_second * longest.run, longest.rise),
+    high: if shortest.rise < 0 {
+      Fraction(ticks_per_second * shortest.run, -shortest.rise)
+    } else {
+      none
+    },
+  }
+}

@@ -1,0 +1,22 @@
+// Slow and obvious versions to compare with, which call none of the program's code.
+import ./frames { Frame }
+
+// The periods that fit are above `shortest` and below `longest`, each as (ticks, slots).
+pub data Periods { shortest: (Int, Int), longest: (Int, Int) }
+
+pub fn is_less(a: (Int, Int), b: (Int, Int)) -> Bool { i128(a.0) * b.1 < i128(b.0) * a.1 }
+
+// Tries every pair of two or more frames. Rounding changes the time between them by under a tick.
+pub fn periods(frames: [Frame]) -> Periods? {
+  var shortest = (0, 1), longest = (1, 0)
+  for j, later in frames {
+    for earlier in frames[..j] {
+      ticks = later.time - earlier.time
+      slots = later.slot - earlier.slot
+      if is_less(shortest, (ticks - 1, slots)) { shortest = (ticks - 1, slots) }
+      if is_less((ticks + 1, slots), longest) { longest = (ticks + 1, slots) }
+    }
+  }
+
+  if is_less(shortest, longest) { Periods { shortest, longest } } else { none }
+}
