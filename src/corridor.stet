@@ -87,6 +87,8 @@ pub fn Corridor.new(from: Frame, to: Frame) -> Corridor {
 
 pub fn Corridor.last(self) -> Frame { @frames[@frames.size - 1] }
 
+pub fn Corridor.into_frames(take self) -> List<Frame> { take @frames }
+
 // Whether a steady clock could have stamped this frame too.
 pub fn Corridor.admits(self, frame: Frame) -> Bool {
   require frame.slot > @last().slot

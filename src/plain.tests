@@ -20,3 +20,15 @@ pub fn periods(frames: [Frame]) -> Periods? {
 
   if is_less(shortest, longest) { Periods { shortest, longest } } else { none }
 }
+
+// Tries each denominator in turn, and returns (frames, seconds).
+pub fn simplest_rate(frames: [Frame], ticks_per_second: Int) -> (Int, Int) {
+  limits = periods(frames) else panic("no rate fits")
+  var seconds = 1
+  loop {
+    ticks = ticks_per_second * seconds
+    count = ticks * limits.longest.1 / limits.longest.0 + 1
+    if is_less(limits.shortest, (ticks, count)) { return (count, seconds) }
+    seconds += 1
+  }
+}

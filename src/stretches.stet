@@ -1,0 +1,38 @@
+// Splits a clip into stretches, each of which follows one steady clock.
+import ./corridor { Corridor }
+import ./fraction { Fraction, Range }
+import ./frames { Frame, TicksPerSecond, Time, max_frames }
+import ./timing { Rate, Timing, fit }
+
+// `rates` has all the rates that fit the frames, and `timing` has the simplest of them.
+pub data Stretch { frames: List<Frame>, rates: Range, timing: Timing }
+
+// Returns the longest stretch that the times begin with.
+pub fn first_stretch(times: [Time], ticks_per_second: TicksPerSecond) -> Stretch {
+  require 0 < times.size <= max_frames
+
+  first = Frame { slot: 0, time: times[0] }
+  if times.size == 1 or times[1] < times[0] {
+    return with_simplest_rate([first], Range { low: Fraction(0, 1), high: none }, ticks_per_second)
+  }
+
+  var corridor = Corridor(first, Frame { slot: 1, time: times[1] })
+  for time in times[2..] {
+    frame = Frame { slot: corridor.last().slot + 1, time }
+    if not corridor.admits(frame) { break }
+    corridor.add(frame)
+  }
+
+  rates = corridor.rates(ticks_per_second)
+  with_simplest_rate(corridor.into_frames(), rates, ticks_per_second)
+}
+
+fn with_simplest_rate(
+  take frames: List<Frame>,
+  rates: Range,
+  ticks_per_second: TicksPerSecond,
+) -> Stretch {
+  timing = fit(frames, ticks_per_second, Rate.of(rates.simplest()))
+    else panic("every rate in a corridor's range fits its frames")
+  Stretch { frames, rates, timing }
+}

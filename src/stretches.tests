@@ -1,0 +1,88 @@
+import random
+import ./clips { film, recording }
+import ./frames { max_time }
+import ./plain
+
+fn split(times: [Time], ticks_per_second: TicksPerSecond) -> List<Stretch> {
+  var stretches = List<Stretch>(), done = 0
+  while done < times.size {
+    stretch = first_stretch(times[done..], ticks_per_second)
+    done += stretch.frames.size
+    stretches.push(stretch)
+  }
+
+  stretches
+}
+
+fn outline(times: [Time], ticks_per_second: TicksPerSecond = 1000) -> Text {
+  split(times, ticks_per_second)
+    .map(each_one => {
+      rate = each_one.timing.rate
+      "{each_one.frames.size} at {rate.frames}/{rate.seconds}"
+    })
+    .join(", ")
+}
+
+expect outline(film(0, 18_000)) == "18000 at 24000/1001"
+expect outline(film(54_321, 72_321)) == "18000 at 24000/1001"
+expect outline(recording(30000, 1001, 90_000, 0, 20_000), 90_000) == "20000 at 30000/1001"
+
+// A short clip is explained by something simpler.
+expect outline(film(0, 10)) == "10 at 503/21"
+expect outline(film(0, 10_000)) == "10000 at 16999/709"
+
+// A change of rate, a jump back, and a frame on its own.
+expect outline([0, 40, 80, 120, 153, 187, 220]) == "4 at 25/1, 3 at 30/1"
+expect outline([0, 40, 80, 0, 40, 80]) == "3 at 25/1, 3 at 25/1"
+expect outline([9, 8, 7]) == "1 at 1/1, 1 at 1/1, 1 at 1/1"
+
+// Frames can come faster than ticks, but time can't stand still and then go back.
+expect outline([0, 0, 1, 1, 2, 2, 3, 3], 10) == "8 at 18/1"
+expect outline([5, 5, 5, 4], 10) == "3 at 21/1, 1 at 1/1"
+
+test "the ends of the ranges" {
+  expect outline([-max_time, max_time], 1) == "2 at 1/8000000000000000000"
+  expect outline([-max_time, 0, max_time], 4_294_967_295) == "3 at 113698/105889514113285"
+  expect outline([max_time, -max_time, -max_time], 4_294_967_295) == "1 at 1/1, 2 at 4294967296/1"
+}
+
+// A few recordings end to end, with some of their frames lost or late.
+fn damaged_clip(seed: u64, ticks_per_second: Int) -> List<Time> {
+  var rng = random.new(seed), times = List<Time>()
+  for _ in 0..rng.between(1, 4) {
+    from = rng.below(50)
+    shift = (times.last() else -100) + rng.between(-20, 20)
+    whole = recording(rng.between(1, 60), rng.between(1, 7), ticks_per_second, from, from + 30)
+    for time in whole {
+      if rng.below(10) > 0 {
+        times.push(shift + time - whole[0] + Int(rng.below(30) == 0))
+      }
+    }
+  }
+
+  times
+}
+
+test "stretches agree with the plain version" (seed: u64, coarse: Bool) {
+  ticks_per_second = if coarse { 30 } else { 1000 }
+  times = damaged_clip(seed, ticks_per_second)
+  var done = 0
+  for stretch in split(times, ticks_per_second) {
+    frames = stretch.frames
+    expect frames.map(frame => frame.time) == times[done..done + frames.size]
+    done += frames.size
+
+    timing = stretch.timing
+    (count, seconds) = plain.simplest_rate(frames, ticks_per_second)
+    expect timing.rate == Rate { frames: count, seconds: u64(seconds) }
+    for frame in frames {
+      parts = timing.first_time * count + timing.shift + frame.slot * ticks_per_second * seconds
+      expect (2 * parts + count).floor_div(2 * count) == frame.time
+    }
+
+    if times.get(done) is some(time) {
+      next = Frame { slot: frames[frames.size - 1].slot + 1, time }
+      expect plain.periods(frames + [next]) is none
+    }
+  }
+}
