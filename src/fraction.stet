@@ -42,3 +42,11 @@ pub fn Range.simplest(self) -> Fraction {
   rest = inverted.simplest()
   Fraction(whole * rest.numerator + rest.denominator, rest.numerator)
 }
+
+// Writes a fraction that isn't negative with six decimal places.
+pub fn Fraction.decimal(self, rounding: Round) -> Text {
+  require @numerator >= 0
+
+  millionths = (@numerator * 1_000_000).div_round(@denominator, rounding) else never
+  "{millionths / 1_000_000}.{Int(millionths % 1_000_000).zero_pad(6)}"
+}

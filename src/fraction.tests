@@ -38,3 +38,7 @@ fn search(range: Range) -> Fraction {
 
   panic("the range is too narrow to search")
 }
+
+expect Fraction(24000, 1001).decimal(:floor) == "23.976023"
+expect Fraction(24000, 1001).decimal(:ceiling) == "23.976024"
+expect Fraction(1, 200).decimal(:half_up) == "0.005000"

@@ -1,0 +1,50 @@
+// Writes what was found about each stretch of a clip.
+import ./fraction { Range }
+import ./frames { TicksPerSecond, Time }
+import ./stretches { Stretch, first_stretch }
+import ./timing { Rate, Timing }
+
+pub fn write<E>(times: [Time], ticks_per_second: TicksPerSecond, add: fn([u8]) fails E) {
+  var done = 0, number = 0
+  while done < times.size {
+    stretch = first_stretch(times[done..], ticks_per_second)
+    number += 1
+    add(describe(stretch, number, done + 1))
+    done += stretch.frames.size
+  }
+}
+
+// Stretches and frames are numbered from 1, and only the frames that are in the input count.
+fn describe(stretch: Stretch, number: Int, first_frame: Int) -> Text {
+  frames = stretch.frames
+  if frames.size == 1 {
+    return "stretch {number}: frame {first_frame} alone, at tick {frames[0].time}\n"
+  }
+
+  var text = "stretch {number}: frames {first_frame} to {first_frame + frames.size - 1}, "
+  text.add("ticks {frames[0].time} to {frames[frames.size - 1].time}\n")
+  text.add("  rate: {rate_text(stretch.timing.rate)}\n")
+  text.add("  offset: {offset_text(stretch.timing)}\n")
+  text.add("  possible rates: {range_text(stretch.rates)}\n")
+  text
+}
+
+fn rate_text(rate: Rate) -> Text {
+  if rate.seconds == 1 { return "{rate.frames} fps" }
+  "{rate.frames}/{rate.seconds} fps ({rate.fraction().decimal(:half_up)})"
+}
+
+// The exact time of the first frame, as its timestamp and a correction.
+fn offset_text(timing: Timing) -> Text {
+  if timing.shift == 0 { return "{timing.first_time} ticks" }
+  sign = if timing.shift < 0 { "-" } else { "+" }
+  common = timing.shift.gcd(timing.rate.frames)
+  "{timing.first_time} {sign} {timing.shift.abs() / common}/{timing.rate.frames / common} ticks"
+}
+
+// The ends are rounded outward, so that no possible rate is left out.
+fn range_text(rates: Range) -> Text {
+  low = rates.low.decimal(:floor)
+  high = rates.high else return "above {low} fps"
+  "{low} to {high.decimal(:ceiling)} fps"
+}
