@@ -7,7 +7,7 @@
 // constant time on average (O'Rourke, "An on-line algorithm for fitting straight lines between data
 // ranges", 1981).
 import ./fraction { Fraction, Range }
-import ./frames { Frame, TicksPerSecond, max_frames, max_time }
+import ./frames { Frame, Slot, TicksPerSecond, Time, max_frames, max_time }
 
 // Ticks for each slot.
 data Slope { rise: Rise, run: Run }
@@ -94,6 +94,19 @@ pub fn Corridor.admits(self, frame: Frame) -> Bool {
   require frame.slot > @last().slot
 
   frame.time >= @last().time and not @upper.excludes(frame) and not @lower.excludes(frame)
+}
+
+// Returns the frame in the earliest slot that a steady clock allows, if that's no later than
+// `latest`.
+pub fn Corridor.place(self, time: Time, latest: Slot) -> Frame? {
+  // The slowest clock gets to the time in the fewest slots. If those are too many for the fastest
+  // clock, then so are any more.
+  longest = @upper.slope()
+  needed = i128(time - @upper.to.time - 1) * longest.run
+  slot = max(@upper.to.slot + needed.floor_div(longest.rise), @last().slot) + 1
+  if slot > latest { return none }
+  frame = Frame { slot: Int(slot), time }
+  if @admits(frame) { frame } else { none }
 }
 
 // Adds a frame that it admits.

@@ -57,6 +57,17 @@ test "long walks, with small and huge numbers, agree with the plain version" (se
   }
 }
 
+test "a frame is placed in the first slot that the plain version allows" {
+  frames = in_a_row([0, each(0..4), each(3..7)])
+  var corridor = Corridor(frames[0], frames[1])
+  if corridor.admits(frames[2]) { corridor.add(frames[2]) }
+  for time in -1..40 {
+    later = List.filled_by(9 - corridor.last().slot, i => Frame { slot: 9 - i, time }).reversed()
+    expect corridor.place(time, 9)
+      == later.filter(frame => plain.periods(corridor.frames + [frame]) is not none).first()
+  }
+}
+
 test "the hulls stay small" {
   frames = in_a_row(film(0, 20_000))
   var corridor = Corridor(frames[0], frames[1])

@@ -26,6 +26,13 @@ fn describe(stretch: Stretch, number: Int, first_frame: Int) -> Text {
   text.add("  rate: {rate_text(stretch.timing.rate)}\n")
   text.add("  offset: {offset_text(stretch.timing)}\n")
   text.add("  possible rates: {range_text(stretch.rates)}\n")
+  for at in 1..frames.size {
+    dropped = frames[at].slot - frames[at - 1].slot - 1
+    if dropped > 0 {
+      text.add("  likely dropped: {dropped} before frame {first_frame + at}\n")
+    }
+  }
+
   text
 }
 

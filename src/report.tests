@@ -27,6 +27,9 @@ expect report([0, 40, 80, 7, 5, 5]) == """
 
   """
 
+expect report([500, 0, 40, 80, 120, 200, 240, 360, 400])
+  .ends_with("fps\n  likely dropped: 1 before frame 6\n  likely dropped: 2 before frame 8\n")
+
 expect report([-67, -33, 0]).contains("offset: -67 + 1/3 ticks\n")
 
 test "any times at any tick rate give a report" (times: List<Time>, ticks: TicksPerSecond) {

@@ -1,5 +1,6 @@
 // Splits a clip into stretches, each of which follows one steady clock.
 import ./corridor { Corridor }
+import ./drops
 import ./fraction { Fraction, Range }
 import ./frames { Frame, TicksPerSecond, Time, max_frames }
 import ./timing { Rate, Timing, fit }
@@ -7,7 +8,8 @@ import ./timing { Rate, Timing, fit }
 // `rates` has all the rates that fit the frames, and `timing` has the simplest of them.
 pub data Stretch { frames: List<Frame>, rates: Range, timing: Timing }
 
-// Returns the longest stretch that the times begin with.
+// Returns the longest stretch that the times begin with. Each frame takes the earliest slot that it
+// can, so frames only count as dropped where no steady rate could do without them.
 pub fn first_stretch(times: [Time], ticks_per_second: TicksPerSecond) -> Stretch {
   require 0 < times.size <= max_frames
 
@@ -17,9 +19,13 @@ pub fn first_stretch(times: [Time], ticks_per_second: TicksPerSecond) -> Stretch
   }
 
   var corridor = Corridor(first, Frame { slot: 1, time: times[1] })
-  for time in times[2..] {
-    frame = Frame { slot: corridor.last().slot + 1, time }
-    if not corridor.admits(frame) { break }
+  for at in 2..times.size {
+    var frame = Frame { slot: corridor.last().slot + 1, time: times[at] }
+    if not corridor.admits(frame) {
+      latest = drops.latest_slot(corridor.frames, times[at..])
+      frame = corridor.place(times[at], latest) else break
+    }
+
     corridor.add(frame)
   }
 

@@ -18,7 +18,9 @@ fn outline(times: [Time], ticks_per_second: TicksPerSecond = 1000) -> Text {
   split(times, ticks_per_second)
     .map(each_one => {
       rate = each_one.timing.rate
-      "{each_one.frames.size} at {rate.frames}/{rate.seconds}"
+      count = each_one.frames.size
+      dropped = each_one.frames[count - 1].slot + 1 - count
+      "{count} at {rate.frames}/{rate.seconds}{if dropped > 0 { " less {dropped}" } else { "" }}"
     })
     .join(", ")
 }
@@ -39,6 +41,36 @@ expect outline([9, 8, 7]) == "1 at 1/1, 1 at 1/1, 1 at 1/1"
 // Frames can come faster than ticks, but time can't stand still and then go back.
 expect outline([0, 0, 1, 1, 2, 2, 3, 3], 10) == "8 at 18/1"
 expect outline([5, 5, 5, 4], 10) == "3 at 21/1, 1 at 1/1"
+
+// Drops don't end a stretch, even close together or at the end, and don't hide its rate.
+expect outline(film(0, 900) + film(903, 9000) + film(9001, 18_000)) == "17996 at 24000/1001 less 4"
+expect outline([0, 40, 80, 120, 200, 280, 360, 400]) == "8 at 25/1 less 3"
+expect outline([0, 40, 80, 160]) == "4 at 25/1 less 1"
+
+// A gap isn't drops if it's off the clock, or longer than the stretch, or the new pace.
+expect outline([0, 40, 80, 170, 210]) == "3 at 25/1, 2 at 25/1"
+expect outline([0, 40, 80, 240, 280]) == "5 at 25/1 less 3"
+expect outline([0, 40, 80, 280, 320]) == "3 at 25/1, 2 at 25/1"
+expect outline([0, 20, 40, 60, 100, 140, 180]) == "4 at 50/1, 3 at 25/1"
+
+test "the old pace has to come back within 8 steps" {
+  before = recording(50, 1, 1000, 0, 21)
+  expect outline(before + recording(25, 1, 1000, 11, 19) + [740]) == "30 at 50/1 less 8"
+  expect outline(before + recording(25, 1, 1000, 11, 20) + [780])
+    == "21 at 50/1, 9 at 25/1, 1 at 1/1"
+}
+
+test "frames that are taken out of a recording are found exactly" (seed: u64) {
+  var rng = random.new(seed), times = List<Time>(), slots = List<Int>()
+  from = rng.below(1000)
+  for slot, time in film(from, from + 500) {
+    if slot >= 20 and slot % 6 > 1 and rng.below(3) == 0 { continue }
+    times.push(time)
+    slots.push(slot)
+  }
+
+  expect first_stretch(times, 1000).frames.map(frame => Int(frame.slot)) == slots
+}
 
 test "the ends of the ranges" {
   expect outline([-max_time, max_time], 1) == "2 at 1/8000000000000000000"
@@ -78,6 +110,12 @@ test "stretches agree with the plain version" (seed: u64, coarse: Bool) {
     for frame in frames {
       parts = timing.first_time * count + timing.shift + frame.slot * ticks_per_second * seconds
       expect (2 * parts + count).floor_div(2 * count) == frame.time
+    }
+
+    for at in 1..frames.size {
+      for slot in frames[at - 1].slot + 1..frames[at].slot {
+        expect plain.periods(frames[..at] + [Frame { slot, time: frames[at].time }]) is none
+      }
     }
 
     if times.get(done) is some(time) {
