@@ -8,10 +8,14 @@ import ./timestamps
 // FILE, or standard input, has each frame's time in whole ticks, one on each line.
 data Options {
   file: cli.FileOrDash?,
-  ticks: TicksPerSecond = 1000,  // the input's ticks in a second
+  ticks: TicksPerSecond = 1000,        // the input's ticks in a second
+  new_ticks: TicksPerSecond = 90_000,  // the new clock's ticks in a second
+  show: report.Show = :all,            // what to print
 }
 
-Options is cli.Cli { file as "FILE", ticks as "-t --ticks" }
+Options is cli.Cli {
+  file as "FILE", ticks as "-t --ticks", new_ticks as "-n --new-ticks", show as "-s --show"
+}
 
 fn main() -> u8 {
   options = cli.read<Options>("framerate") catch e { return cli.report(e) }
@@ -31,7 +35,13 @@ fn main() -> u8 {
 
   if times.is_empty() { return io.report(1, "framerate: there are no timestamps") }
 
-  io.with_stdout(add => report.write(times, options.ticks, add)) catch e {
+  settings = report.Settings {
+    ticks: options.ticks,
+    new_ticks: options.new_ticks,
+    show: options.show,
+  }
+
+  io.with_stdout(add => report.write(times, settings, add)) catch e {
     return io.report(3, "framerate: the report is incomplete: {e}")
   }
 

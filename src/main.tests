@@ -10,6 +10,10 @@ const clip_report = """
     rate: 25 fps
     offset: 0 ticks
     possible rates: 24.691358 to 25.316456 fps
+    times at 90000 ticks a second:
+      0
+      3600
+      7200
 
   """
 
@@ -19,6 +23,15 @@ test "it reads a file or standard input" with scenarios {
     expect run_command("", input: "0\n40\n80\n") == CommandResult { stdout: clip_report }
     expect run_command("-", input: "0\n40\n80\n") == CommandResult { stdout: clip_report }
     expect run_command("clip --ticks 2000").stdout.contains("rate: 50 fps")
+  })
+}
+
+test "it prints either part of the report alone" with scenarios {
+  with_tool(() => {
+    expect run_command("clip --show times --new-ticks 600")
+      == CommandResult { stdout: "0\n24\n48\n" }
+    expect run_command("clip --show stretches")
+      == CommandResult { stdout: clip_report.cut_text("  times").0 }
   })
 }
 
@@ -33,6 +46,7 @@ test "bad input gets a message and no report" with scenarios {
       == CommandResult { exit_code: 1, stderr: "framerate: there are no timestamps\n" }
     expect run_command("x")
       == CommandResult { exit_code: 2, stderr: "framerate: \"x\": no such file or folder\n" }
+    expect run_command("clip --new-ticks 0").exit_code == 2
     expect run_command("clip --ticks 0").exit_code == 2
     expect run_command("clip --ticks 4294967296").exit_code == 2
   })

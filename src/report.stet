@@ -4,14 +4,51 @@ import ./frames { TicksPerSecond, Time }
 import ./stretches { Stretch, first_stretch }
 import ./timing { Rate, Timing }
 
-pub fn write<E>(times: [Time], ticks_per_second: TicksPerSecond, add: fn([u8]) fails E) {
+// With `times`, the report has only the new times, one on each line, for another program to read.
+pub type Show = all | stretches | times
+
+pub data Settings { ticks: TicksPerSecond, new_ticks: TicksPerSecond, show: Show }
+
+const chunk_bytes = 1 << 16
+
+pub fn write<E>(times: [Time], settings: Settings, add: fn([u8]) fails E) {
   var done = 0, number = 0
   while done < times.size {
-    stretch = first_stretch(times[done..], ticks_per_second)
+    stretch = first_stretch(times[done..], settings.ticks)
     number += 1
-    add(describe(stretch, number, done + 1))
+    match settings.show {
+      :all => {
+        add(describe(stretch, number, done + 1))
+        add("  times at {settings.new_ticks} ticks a second:\n")
+        write_times(stretch, settings.new_ticks, "    ", add)
+      }
+      :stretches => add(describe(stretch, number, done + 1))
+      :times => write_times(stretch, settings.new_ticks, "", add)
+    }
+
     done += stretch.frames.size
   }
+}
+
+fn write_times<E>(stretch: Stretch, new_ticks: TicksPerSecond, indent: Str, add: fn([u8]) fails E) {
+  var chunk = List<u8>()
+  for frame in stretch.frames {
+    time = stretch.timing.retime(frame, new_ticks)
+    chunk.extend(indent)
+    if Int.of(time) is some(narrow) {
+      chunk.extend_number(narrow, 10)
+    } else {
+      chunk.extend("{time}")
+    }
+
+    chunk.push('\n')
+    if chunk.size >= chunk_bytes {
+      add(chunk)
+      chunk.clear()
+    }
+  }
+
+  add(chunk)
 }
 
 // Stretches and frames are numbered from 1, and only the frames that are in the input count.

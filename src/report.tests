@@ -1,8 +1,18 @@
-import ./clips { film }
+import ./clips { film, recording }
 
-fn report(times: [Time], ticks_per_second: TicksPerSecond = 1000) -> Text {
+fn report(times: [Time], ticks: TicksPerSecond = 1000) -> Text {
+  written(times, Settings { ticks, new_ticks: 1, show: :stretches })
+}
+
+fn new_times(times: [Time], ticks: TicksPerSecond, new_ticks: TicksPerSecond) -> Text {
+  written(times, Settings { ticks, new_ticks, show: :times })
+}
+
+fn as_lines(times: [Time]) -> Text { times.map(time => "{time}\n").join("") }
+
+fn written(times: [Time], settings: Settings) -> Text {
   var output = List<u8>()
-  write(times, ticks_per_second, bytes => output.extend(bytes))
+  write(times, settings, bytes => output.extend(bytes))
   output.into_text() else panic("the report isn't UTF-8")
 }
 
@@ -35,4 +45,22 @@ expect report([-67, -33, 0]).contains("offset: -67 + 1/3 ticks\n")
 test "any times at any tick rate give a report" (times: List<Time>, ticks: TicksPerSecond) {
   expect report(times, ticks).is_empty() == times.is_empty()
   expect report(times.sorted(), ticks).is_empty() == times.is_empty()
+}
+
+// The times are the original recording's, and not the rounded ones scaled up.
+expect new_times(film(7, 18_007), 1000, 90_000)
+  == as_lines(recording(24000, 1001, 90_000, 7, 18_007))
+
+// A dropped frame gets no time, and a frame on its own keeps its timestamp's moment.
+expect new_times([0, 33, 67, 133, -5], 1000, 300) == "0\n10\n20\n40\n-1\n"
+
+// A new time needn't fit in 64 bits.
+expect new_times([-4_000_000_000_000_000_000], 1, 1000) == "-4000000000000000000000\n"
+
+test "on the same clock, the new times are the old ones" (
+  times: List<Time>,
+  ticks: TicksPerSecond,
+) {
+  expect new_times(times, ticks, ticks) == as_lines(times)
+  expect new_times(times.sorted(), ticks, ticks) == as_lines(times.sorted())
 }

@@ -47,3 +47,13 @@ pub fn fit(frames: [Frame], ticks_per_second: TicksPerSecond, rate: Rate) -> Tim
   shift = max(most - half, min(0, least + tick - grain - half))
   Timing { ..unshifted, shift: Int(shift) }
 }
+
+// Returns a frame's exact time on a clock with other ticks, rounded to the nearest, with halves
+// going up. The frame has to be one that this timing gives back.
+pub fn Timing.retime(self, frame: Frame, new_ticks_per_second: TicksPerSecond) -> i128 {
+  // The exact time in parts is too large to scale, so the timestamp and its error are scaled apart.
+  // Rounding the error down first can't change the answer, as all that's added to it is whole.
+  correction = (-@error(frame) * (2 * new_ticks_per_second)).floor_div(@rate.frames)
+  scaled = i128(frame.time) * (2 * new_ticks_per_second) + correction
+  (scaled + @ticks_per_second).floor_div(2 * @ticks_per_second)
+}
