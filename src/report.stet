@@ -63,6 +63,10 @@ fn describe(stretch: Stretch, number: Int, first_frame: Int) -> Text {
   text.add("  rate: {rate_text(stretch.timing.rate)}\n")
   text.add("  offset: {offset_text(stretch.timing)}\n")
   text.add("  possible rates: {range_text(stretch.rates)}\n")
+  for other in stretch.standard_alternatives() {
+    text.add("  also fits: {rate_text(other.rate)}, offset {offset_text(other)}\n")
+  }
+
   for at in 1..frames.size {
     dropped = frames[at].slot - frames[at - 1].slot - 1
     if dropped > 0 {

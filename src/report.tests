@@ -24,6 +24,15 @@ expect report(film(1, 18_001)) == """
 
   """
 
+expect report(film(0, 240)) == """
+  stretch 1: frames 1 to 240, ticks 0 to 9968
+    rate: 2997/125 fps (23.976000)
+    offset: 0 ticks
+    possible rates: 23.975916 to 23.976139 fps
+    also fits: 24000/1001 fps (23.976024), offset 0 ticks
+
+  """
+
 expect report([0, 40, 80, 7, 5, 5]) == """
   stretch 1: frames 1 to 3, ticks 0 to 80
     rate: 25 fps

@@ -42,3 +42,30 @@ fn with_simplest_rate(
     else panic("every rate in a corridor's range fits its frames")
   Stretch { frames, rates, timing }
 }
+
+// The rates that cameras and broadcasts use, as (frames, seconds).
+const standard_rates: List<(Int, u64)> = [
+  (24000, 1001),
+  (24, 1),
+  (25, 1),
+  (30000, 1001),
+  (30, 1),
+  (48000, 1001),
+  (48, 1),
+  (50, 1),
+  (60000, 1001),
+  (60, 1),
+  (100, 1),
+  (120000, 1001),
+  (120, 1),
+]
+
+// Returns the standard rates that fit too. It takes 12 minutes of millisecond timestamps to rule
+// out everything simpler than 24000/1001, so a shorter clip's true rate is often one of these.
+pub fn Stretch.standard_alternatives(self) -> List<Timing> {
+  standard_rates.filter_map(((frames, seconds)) => {
+    rate = Rate { frames, seconds }
+    if rate == @timing.rate or not @rates.has(rate.fraction()) { return none }
+    fit(@frames, @timing.ticks_per_second, rate)
+  })
+}

@@ -72,6 +72,14 @@ test "frames that are taken out of a recording are found exactly" (seed: u64) {
   expect first_stretch(times, 1000).frames.map(frame => Int(frame.slot)) == slots
 }
 
+test "a standard rate is always chosen or offered" (from: u16, count: u8) {
+  (frames, seconds) = standard_rates[each(0..standard_rates.size)]
+  times = recording(frames, Int(seconds), 1000, from, Int(from) + count + 2)
+  stretch = first_stretch(times, 1000)
+  offered = stretch.standard_alternatives() + [stretch.timing]
+  expect offered.count(timing => timing.rate == Rate { frames, seconds }) == 1
+}
+
 test "the ends of the ranges" {
   expect outline([-max_time, max_time], 1) == "2 at 1/8000000000000000000"
   expect outline([-max_time, 0, max_time], 4_294_967_295) == "3 at 113698/105889514113285"
