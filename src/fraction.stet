@@ -20,12 +20,31 @@ pub fn Range.has(self, fraction: Fraction) -> Bool {
   @low.is_below(fraction)
 }
 
+// A fraction for claims, whose numbers have no limit.
+pub spec data Ratio { numerator: Int, denominator: Int }
+
+pub spec fn Fraction.ratio(self) -> Ratio { Ratio { numerator: @numerator, denominator: @denominator } }
+
+pub spec fn Range.holds(self, ratio: Ratio) -> Bool {
+  if @high is some(high) and ratio.numerator * high.denominator >= high.numerator * ratio.denominator {
+    return false
+  }
+
+  ratio.denominator > 0 and @low.numerator * ratio.denominator < ratio.numerator * @low.denominator
+}
+
 // Returns the fraction in the range that has the smallest denominator, and of those the lowest.
 //
 // Each call finds one term of its continued fraction. The numbers shrink as in Euclid's algorithm,
 // so 64-bit ones take fewer than 100 calls.
 pub fn Range.simplest(self) -> Fraction {
   require if @high is some(high) { @low.is_below(high) }
+  claim @holds(result.ratio())
+  claim every other: Ratio {
+    if @holds(other) {
+      result.denominator <= other.denominator and result.numerator <= other.numerator
+    }
+  }
 
   whole = @low.numerator / @low.denominator
   high = @high else return Fraction(whole + 1, 1)
@@ -40,6 +59,17 @@ pub fn Range.simplest(self) -> Fraction {
   }
 
   rest = inverted.simplest()
+  prove every other: Ratio {
+    if @holds(other) {
+      rest.numerator <= other.denominator and whole * rest.numerator + rest.denominator <= other.numerator
+    }
+  } by {
+    prove other.numerator - whole * other.denominator > 0
+    prove inverted.holds(Ratio { numerator: other.denominator, denominator: other.numerator - whole * other.denominator })
+    prove rest.numerator <= other.denominator
+    mul_monotonic(rest.numerator, other.denominator, whole)
+  }
+
   Fraction(whole * rest.numerator + rest.denominator, rest.numerator)
 }
 
