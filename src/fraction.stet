@@ -23,10 +23,13 @@ pub fn Range.has(self, fraction: Fraction) -> Bool {
 // A fraction for claims, whose numbers have no limit.
 pub spec data Ratio { numerator: Int, denominator: Int }
 
-pub spec fn Fraction.ratio(self) -> Ratio { Ratio { numerator: @numerator, denominator: @denominator } }
+pub spec fn Fraction.ratio(self) -> Ratio {
+  Ratio { numerator: @numerator, denominator: @denominator }
+}
 
 pub spec fn Range.holds(self, ratio: Ratio) -> Bool {
-  if @high is some(high) and ratio.numerator * high.denominator >= high.numerator * ratio.denominator {
+  if @high is some(high)
+      and ratio.numerator * high.denominator >= high.numerator * ratio.denominator {
     return false
   }
 
@@ -61,11 +64,16 @@ pub fn Range.simplest(self) -> Fraction {
   rest = inverted.simplest()
   prove every other: Ratio {
     if @holds(other) {
-      rest.numerator <= other.denominator and whole * rest.numerator + rest.denominator <= other.numerator
+      rest.numerator <= other.denominator
+        and whole * rest.numerator + rest.denominator <= other.numerator
     }
   } by {
     prove other.numerator - whole * other.denominator > 0
-    prove inverted.holds(Ratio { numerator: other.denominator, denominator: other.numerator - whole * other.denominator })
+    prove inverted.holds(Ratio {
+      numerator: other.denominator,
+      denominator: other.numerator - whole * other.denominator,
+    })
+
     prove rest.numerator <= other.denominator
     mul_monotonic(rest.numerator, other.denominator, whole)
   }

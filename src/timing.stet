@@ -1,6 +1,7 @@
 // A rate and an offset, which together say exactly when each frame of a stretch was taken.
 import ./fraction { Fraction }
 import ./frames { Frame, Slot, TicksPerSecond, Time }
+import ./steady { SteadyClock, rounds_to }
 
 // So many frames in so many seconds, in lowest terms. The limits follow from those on frames.
 pub data Rate { frames: RateFrames, seconds: u64 } where seconds > 0
@@ -19,6 +20,14 @@ pub fn Rate.fraction(self) -> Fraction { Fraction(@frames, @seconds) }
 // ticks. To stay with whole numbers, this file counts in parts, of which a tick has `rate.frames`.
 pub data Timing { ticks_per_second: TicksPerSecond, rate: Rate, first_time: Time, shift: Int }
 
+pub spec fn Timing.clock(self) -> SteadyClock {
+  SteadyClock {
+    start: @first_time * @rate.frames + @shift,
+    period: @ticks_per_second * @rate.seconds,
+    scale: @rate.frames,
+  }
+}
+
 // How many parts a frame's timestamp is later than its exact time.
 fn Timing.error(self, frame: Frame) -> i128 {
   stamped = i128(frame.time - @first_time) * @rate.frames
@@ -28,21 +37,27 @@ fn Timing.error(self, frame: Frame) -> i128 {
 // Finds an offset with which the rate gives back every frame's timestamp, if there is one.
 pub fn fit(frames: [Frame], ticks_per_second: TicksPerSecond, rate: Rate) -> Timing? {
   require frames.size > 0, frames[0].slot == 0
+  claim if result is some(timing) {
+    timing.rate == rate
+      and timing.ticks_per_second == ticks_per_second
+      and timing.clock().explains(frames)
+  }
 
   unshifted = Timing { ticks_per_second, rate, first_time: frames[0].time, shift: 0 }
   var least = i128(0), most = i128(0)
-  for frame in frames {
+  for at, frame in frames {
+    invariant every i in 0..at { least <= unshifted.error(frames[i]) <= most }
+
     error = unshifted.error(frame)
     least = min(least, error)
     most = max(most, error)
   }
 
-  tick = rate.frames
-  if most - least >= tick { return none }
-
   // The errors are all multiples of `grain`. A shift that's one too puts some frame of the clock
   // exactly on a tick, as it is in a clip that was cut from a recording that began at 0.
+  tick = rate.frames
   grain = tick.gcd(ticks_per_second)
+  if most - least > tick - grain { return none }
   half = tick / grain / 2 * grain
   shift = max(most - half, min(0, least + tick - grain - half))
   Timing { ..unshifted, shift: Int(shift) }
@@ -51,6 +66,12 @@ pub fn fit(frames: [Frame], ticks_per_second: TicksPerSecond, rate: Rate) -> Tim
 // Returns a frame's exact time on a clock with other ticks, rounded to the nearest, with halves
 // going up. The frame has to be one that this timing gives back.
 pub fn Timing.retime(self, frame: Frame, new_ticks_per_second: TicksPerSecond) -> i128 {
+  claim rounds_to(
+    (@clock().start + frame.slot * @clock().period) * new_ticks_per_second,
+    @clock().scale * @ticks_per_second,
+    result,
+  )
+
   // The exact time in parts is too large to scale, so the timestamp and its error are scaled apart.
   // Rounding the error down first can't change the answer, as all that's added to it is whole.
   correction = (-@error(frame) * (2 * new_ticks_per_second)).floor_div(@rate.frames)
