@@ -6,8 +6,11 @@
 // the convex hull of the earlier ones, and each corner is added and removed once. So a frame takes
 // constant time on average (O'Rourke, "An on-line algorithm for fitting straight lines between data
 // ranges", 1981).
-import ./fraction { Fraction, Range }
+part corridor_lemmas
+
+import ./fraction { Fraction, Range, Ratio }
 import ./frames { Frame, Slot, TicksPerSecond, Time, max_frames, max_time }
+import ./steady { SteadyClock }
 
 // Ticks for each slot.
 data Slope { rise: Rise, run: Run }
@@ -41,6 +44,13 @@ type Limit { side: Side, from: Frame, to: Frame, hull: Deque<Frame> }
 
 fn Limit.slope(self) -> Slope { @side.steepest(@from, @to) }
 
+spec fn Limit.is_drawn_from(self, frames: [Frame]) -> Bool {
+  frames.has(@from)
+    and frames.has(@to)
+    and @from.slot < @to.slot
+    and every i in 0..@hull.size { frames.has(@hull[i]) }
+}
+
 // Whether even the steepest line passes below a later frame's gate.
 fn Limit.excludes(self, frame: Frame) -> Bool {
   needed = Slope { rise: @side.rise(@to, frame) - 1, run: frame.slot - @to.slot }
@@ -49,9 +59,21 @@ fn Limit.excludes(self, frame: Frame) -> Bool {
 
 // Lowers the limit if its line passes above a later frame's gate, and returns whether it did.
 fn Limit.tighten(edit self, frame: Frame) -> Bool {
+  claim @side == old @side
+  claim every frames: [Frame] {
+    if (old self).is_drawn_from(frames) and frames.all(other => other.slot < frame.slot) {
+      @is_drawn_from(frames + [frame])
+    }
+  }
+
   if not @side.slope(@to, frame).is_below(@slope()) { return false }
 
   while @hull.size > 1 {
+    invariant @hull.size <= (old @hull).size
+    invariant every i in 0..@hull.size {
+      @hull[i] == (old @hull)[i + (old @hull).size - @hull.size]
+    }
+
     if @side.steepest(@hull[0], frame).is_below(@side.steepest(@hull[1], frame)) { break }
     @hull.pop_front()
   }
@@ -62,7 +84,15 @@ fn Limit.tighten(edit self, frame: Frame) -> Bool {
 }
 
 fn Limit.add_corner(edit self, frame: Frame) {
+  claim @side == old @side
+  claim every frames: [Frame] {
+    if (old self).is_drawn_from(frames) and frames.has(frame) { @is_drawn_from(frames) }
+  }
+
   while @hull.size > 1 {
+    invariant @hull.size <= (old @hull).size
+    invariant every i in 0..@hull.size { @hull[i] == (old @hull)[i] }
+
     before = @hull[@hull.size - 2]
     corner = @hull[@hull.size - 1]
     if @side.slope(corner, frame).is_below(@side.slope(before, corner)) { break }
@@ -74,6 +104,11 @@ fn Limit.add_corner(edit self, frame: Frame) {
 
 // Two or more frames that some steady clock could have stamped.
 pub type Corridor { pub readonly frames: List<Frame>, upper: Limit, lower: Limit }
+  claim @frames.size >= 2
+  claim every frame in @frames { frame.slot <= @frames[@frames.size - 1].slot }
+  // The limits come from real frames, which is why they rule out no clock that fits.
+  claim @upper.side == :upper and @upper.is_drawn_from(@frames)
+  claim @lower.side == :lower and @lower.is_drawn_from(@frames)
 
 pub fn Corridor.new(from: Frame, to: Frame) -> Corridor {
   require from.slot < to.slot, from.time <= to.time
@@ -92,6 +127,13 @@ pub fn Corridor.into_frames(take self) -> List<Frame> { take @frames }
 // Whether a steady clock could have stamped this frame too.
 pub fn Corridor.admits(self, frame: Frame) -> Bool {
   require frame.slot > @last().slot
+  claim every clock: SteadyClock {
+    if clock.explains(@frames) and clock.stamps(frame.slot, frame.time) { result }
+  } by {
+    period_is_within(clock, @last(), frame.slot, frame.time)
+    never_excluded(clock, @upper, frame.slot, frame.time)
+    never_excluded(clock, @lower, frame.slot, frame.time)
+  }
 
   frame.time >= @last().time and not @upper.excludes(frame) and not @lower.excludes(frame)
 }
@@ -99,19 +141,45 @@ pub fn Corridor.admits(self, frame: Frame) -> Bool {
 // Returns the frame in the earliest slot that a steady clock allows, if that's no later than
 // `latest`.
 pub fn Corridor.place(self, time: Time, latest: Slot) -> Frame? {
+  claim if result is some(frame) { frame.time == time and @last().slot < frame.slot <= latest }
+  claim every clock: SteadyClock {
+    every slot in @last().slot + 1..=latest {
+      if clock.explains(@frames) and clock.stamps(slot, time) {
+        result is some(frame) and frame.slot <= slot
+      }
+    }
+  }
+
   // The slowest clock gets to the time in the fewest slots. If those are too many for the fastest
   // clock, then so are any more.
   longest = @upper.slope()
   needed = i128(time - @upper.to.time - 1) * longest.run
-  slot = max(@upper.to.slot + needed.floor_div(longest.rise), @last().slot) + 1
-  if slot > latest { return none }
-  frame = Frame { slot: Int(slot), time }
+  earliest = max(@upper.to.slot + needed.floor_div(longest.rise), @last().slot) + 1
+  prove every clock: SteadyClock {
+    every slot in @last().slot + 1..=latest {
+      if clock.explains(@frames) and clock.stamps(slot, time) {
+        earliest <= slot
+          and time >= @last().time
+          and (@lower.to.time - time - 1) * (@lower.to.slot - @lower.from.slot)
+            < (@lower.from.time - @lower.to.time + 1) * (earliest - @lower.to.slot)
+      }
+    }
+  } by {
+    period_is_within(clock, @last(), slot, time)
+    never_excluded(clock, @upper, slot, time)
+    prove earliest <= slot
+    fewer_slots_are_not_too_many(clock, @lower, slot, time, earliest)
+  }
+
+  if earliest > latest { return none }
+  frame = Frame { slot: Int(earliest), time }
   if @admits(frame) { frame } else { none }
 }
 
 // Adds a frame that it admits.
 pub fn Corridor.add(edit self, frame: Frame) {
   require frame.slot > @last().slot
+  claim @frames == old @frames + [frame]
 
   // An edge of a gate that cuts off no line now never will, so it's left out of the hull.
   top_cuts = @upper.tighten(frame)
@@ -123,6 +191,13 @@ pub fn Corridor.add(edit self, frame: Frame) {
 
 // The rates that fit, in frames a second.
 pub fn Corridor.rates(self, ticks_per_second: TicksPerSecond) -> Range {
+  claim every clock: SteadyClock, rate: Ratio {
+    if clock.explains(@frames) and clock.has_rate(rate, ticks_per_second) { result.holds(rate) }
+  } by {
+    rate_is_within(clock, rate, ticks_per_second, @upper.from, @upper.to)
+    rate_is_within(clock, rate, ticks_per_second, @lower.from, @lower.to)
+  }
+
   longest = @upper.slope()
   shortest = @lower.slope()  // This is upside down.
   Range {
