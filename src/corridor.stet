@@ -112,6 +112,7 @@ pub type Corridor { pub readonly frames: List<Frame>, upper: Limit, lower: Limit
 
 pub fn Corridor.new(from: Frame, to: Frame) -> Corridor {
   require from.slot < to.slot, from.time <= to.time
+  claim result.frames == [from, to]
 
   Corridor {
     frames: [from, to],

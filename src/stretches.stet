@@ -1,17 +1,65 @@
 // Splits a clip into stretches, each of which follows one steady clock.
 import ./corridor { Corridor }
 import ./drops
-import ./fraction { Fraction, Range }
+import ./fraction { Fraction, Range, Ratio }
 import ./frames { Frame, TicksPerSecond, Time, max_frames }
+import ./steady { SteadyClock }
 import ./timing { Rate, Timing, fit }
 
 // `rates` has all the rates that fit the frames, and `timing` has the simplest of them.
 pub data Stretch { frames: List<Frame>, rates: Range, timing: Timing }
 
+// Whether no steady clock could follow the frames with one at this time, in any slot up to
+// `latest`.
+spec fn is_ruled_out(frames: [Frame], time: Int, latest: Int) -> Bool {
+  every clock: SteadyClock {
+    every slot in frames[frames.size - 1].slot + 1..=latest {
+      not (clock.explains(frames) and clock.stamps(slot, time))
+    }
+  }
+}
+
 // Returns the longest stretch that the times begin with. Each frame takes the earliest slot that it
 // can, so frames only count as dropped where no steady rate could do without them.
 pub fn first_stretch(times: [Time], ticks_per_second: TicksPerSecond) -> Stretch {
   require 0 < times.size <= max_frames
+  spec frames = result.frames
+  spec count = result.frames.size
+
+  // It has the first of the times, in order.
+  claim 0 < count <= times.size and frames[0].slot == 0
+  claim every at in 0..count { frames[at].time == times[at] }
+  claim every at in 1..count { frames[at - 1].slot < frames[at].slot }
+
+  // Its rate and offset give back each of them.
+  claim result.timing.ticks_per_second == ticks_per_second
+  claim result.timing.clock().explains(frames)
+
+  // No rate that fits has a smaller denominator, or is outside its range.
+  claim every clock: SteadyClock, rate: Ratio {
+    if clock.explains(frames) and clock.has_rate(rate, ticks_per_second) {
+      result.timing.rate.seconds <= rate.denominator and result.rates.holds(rate)
+    }
+  }
+
+  // It ends only if no clock could include the next frame, even after likely drops.
+  claim if count < times.size {
+    is_ruled_out(frames, times[count], frames[count - 1].slot + 1)
+  }
+
+  claim if 2 <= count < times.size {
+    is_ruled_out(frames, times[count], drops.latest_slot(frames, times[count..]))
+  }
+
+  // No gap could have fewer dropped frames.
+  claim every at in 1..count { is_ruled_out(frames[..at], times[at], frames[at].slot - 1) }
+
+  // So a recording that kept a steady clock is never split, or said to have dropped a frame.
+  claim every clock: SteadyClock {
+    if every at in 0..times.size { clock.stamps(at, times[at]) } {
+      count == times.size and every at in 0..count { frames[at].slot == at }
+    }
+  }
 
   first = Frame { slot: 0, time: times[0] }
   if times.size == 1 or times[1] < times[0] {
@@ -20,6 +68,19 @@ pub fn first_stretch(times: [Time], ticks_per_second: TicksPerSecond) -> Stretch
 
   var corridor = Corridor(first, Frame { slot: 1, time: times[1] })
   for at in 2..times.size {
+    invariant corridor.frames.size == at and corridor.frames[0].slot == 0
+    invariant every i in 0..at { corridor.frames[i].time == times[i] }
+    invariant every i in 1..at { corridor.frames[i - 1].slot < corridor.frames[i].slot }
+    invariant every i in 1..at {
+      is_ruled_out(corridor.frames[..i], times[i], corridor.frames[i].slot - 1)
+    }
+
+    invariant every clock: SteadyClock {
+      if every i in 0..times.size { clock.stamps(i, times[i]) } {
+        every i in 0..at { corridor.frames[i].slot == i }
+      }
+    }
+
     var frame = Frame { slot: corridor.last().slot + 1, time: times[at] }
     if not corridor.admits(frame) {
       latest = drops.latest_slot(corridor.frames, times[at..])
@@ -63,6 +124,8 @@ const standard_rates: List<(Int, u64)> = [
 // Returns the standard rates that fit too. It takes 12 minutes of millisecond timestamps to rule
 // out everything simpler than 24000/1001, so a shorter clip's true rate is often one of these.
 pub fn Stretch.standard_alternatives(self) -> List<Timing> {
+  claim every timing in result { timing.clock().explains(@frames) }
+
   standard_rates.filter_map(((frames, seconds)) => {
     rate = Rate { frames, seconds }
     if rate == @timing.rate or not @rates.has(rate.fraction()) { return none }
