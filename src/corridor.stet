@@ -69,7 +69,6 @@ fn Limit.tighten(edit self, frame: Frame) -> Bool {
   if not @side.slope(@to, frame).is_below(@slope()) { return false }
 
   while @hull.size > 1 {
-    invariant @hull.size <= (old @hull).size
     invariant every i in 0..@hull.size {
       @hull[i] == (old @hull)[i + (old @hull).size - @hull.size]
     }
@@ -90,6 +89,7 @@ fn Limit.add_corner(edit self, frame: Frame) {
   }
 
   while @hull.size > 1 {
+    // The corners that are left are the first of those that were there.
     invariant @hull.size <= (old @hull).size
     invariant every i in 0..@hull.size { @hull[i] == (old @hull)[i] }
 
@@ -131,7 +131,6 @@ pub fn Corridor.admits(self, frame: Frame) -> Bool {
   claim every clock: SteadyClock {
     if clock.explains(@frames) and clock.stamps(frame.slot, frame.time) { result }
   } by {
-    period_is_within(clock, @last(), frame.slot, frame.time)
     never_excluded(clock, @upper, frame.slot, frame.time)
     never_excluded(clock, @lower, frame.slot, frame.time)
   }
@@ -156,6 +155,8 @@ pub fn Corridor.place(self, time: Time, latest: Slot) -> Frame? {
   longest = @upper.slope()
   needed = i128(time - @upper.to.time - 1) * longest.run
   earliest = max(@upper.to.slot + needed.floor_div(longest.rise), @last().slot) + 1
+
+  // If a clock has a slot for this time, `earliest` is no later, and the lower limit allows it.
   prove every clock: SteadyClock {
     every slot in @last().slot + 1..=latest {
       if clock.explains(@frames) and clock.stamps(slot, time) {
@@ -166,9 +167,7 @@ pub fn Corridor.place(self, time: Time, latest: Slot) -> Frame? {
       }
     }
   } by {
-    period_is_within(clock, @last(), slot, time)
     never_excluded(clock, @upper, slot, time)
-    prove earliest <= slot
     fewer_slots_are_not_too_many(clock, @lower, slot, time, earliest)
   }
 

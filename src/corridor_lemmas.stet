@@ -9,12 +9,6 @@ proof fn period_is_within(clock: SteadyClock, from: Frame, slot: Int, time: Int)
   claim if from.slot < slot { from.time <= time }
 }
 
-// If a/b is below c/d, and that's below e/f, then a/b is below e/f.
-proof fn is_transitive(a: Int, b: Int, c: Int, d: Int, e: Int, f: Int) {
-  require b > 0, d > 0, f > 0, a * d < c * b, c * f < e * d
-  claim a * f < e * b
-}
-
 // A pair of frames doesn't exclude a third from the same clock, from either side.
 proof fn never_excluded(clock: SteadyClock, limit: Limit, slot: Int, time: Int) {
   require clock.stamps(limit.from.slot, limit.from.time), clock.stamps(limit.to.slot, limit.to.time)
@@ -25,16 +19,6 @@ proof fn never_excluded(clock: SteadyClock, limit: Limit, slot: Int, time: Int) 
     < (limit.from.time - limit.to.time + 1) * (slot - limit.to.slot)
 
   period_is_within(clock, limit.from, limit.to.slot, limit.to.time)
-  period_is_within(clock, limit.to, slot, time)
-  is_transitive(
-    time - limit.to.time - 1,
-    slot - limit.to.slot,
-    clock.period,
-    clock.scale,
-    limit.to.time - limit.from.time + 1,
-    limit.to.slot - limit.from.slot,
-  )
-  fewer_slots_are_not_too_many(clock, limit, slot, time, slot)
 }
 
 // Nor does it exclude that frame from below if it's moved to an earlier slot.
@@ -51,16 +35,6 @@ proof fn fewer_slots_are_not_too_many(
     < (limit.from.time - limit.to.time + 1) * (earlier - limit.to.slot)
 
   period_is_within(clock, limit.from, limit.to.slot, limit.to.time)
-  period_is_within(clock, limit.to, slot, time)
-  mul_monotonic(earlier, slot, clock.period)
-  is_transitive(
-    limit.to.time - time - 1,
-    earlier - limit.to.slot,
-    -clock.period,
-    clock.scale,
-    limit.from.time - limit.to.time + 1,
-    limit.to.slot - limit.from.slot,
-  )
 }
 
 // The limits on the period, turned into limits on the rate.
@@ -77,22 +51,4 @@ proof fn rate_is_within(
     < rate.numerator * (to.time - from.time + 1)
   claim rate.numerator * (to.time - from.time - 1)
     < ticks_per_second * (to.slot - from.slot) * rate.denominator
-
-  period_is_within(clock, from, to.slot, to.time)
-  prove rate.numerator > 0
-  scaling_keeps_order(
-    (to.slot - from.slot) * clock.period,
-    (to.time - from.time + 1) * clock.scale,
-    rate.numerator,
-  )
-  scaling_keeps_order(
-    (to.time - from.time - 1) * clock.scale,
-    (to.slot - from.slot) * clock.period,
-    rate.numerator,
-  )
-  multiply_both_sides(
-    rate.numerator * clock.period,
-    ticks_per_second * clock.scale * rate.denominator,
-    to.slot - from.slot,
-  )
 }

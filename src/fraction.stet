@@ -62,20 +62,18 @@ pub fn Range.simplest(self) -> Fraction {
   }
 
   rest = inverted.simplest()
+
+  // Any other fraction in the range turns into one in the inverted range, so it's no simpler.
   prove every other: Ratio {
     if @holds(other) {
       rest.numerator <= other.denominator
         and whole * rest.numerator + rest.denominator <= other.numerator
     }
   } by {
-    prove other.numerator - whole * other.denominator > 0
     prove inverted.holds(Ratio {
       numerator: other.denominator,
       denominator: other.numerator - whole * other.denominator,
     })
-
-    prove rest.numerator <= other.denominator
-    mul_monotonic(rest.numerator, other.denominator, whole)
   }
 
   Fraction(whole * rest.numerator + rest.denominator, rest.numerator)

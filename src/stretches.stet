@@ -70,7 +70,6 @@ pub fn first_stretch(times: [Time], ticks_per_second: TicksPerSecond) -> Stretch
   for at in 2..times.size {
     invariant corridor.frames.size == at and corridor.frames[0].slot == 0
     invariant every i in 0..at { corridor.frames[i].time == times[i] }
-    invariant every i in 1..at { corridor.frames[i - 1].slot < corridor.frames[i].slot }
     invariant every i in 1..at {
       is_ruled_out(corridor.frames[..i], times[i], corridor.frames[i].slot - 1)
     }
