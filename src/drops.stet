@@ -1,13 +1,35 @@
 // Judges whether a gap is likely to be dropped frames, and not a pause or a slower rate.
 import ./frames { Frame, Slot, Time, max_frames }
 
+// Whether it's likely that the next frame is in `slot`, and that the frames before it were dropped.
+// `frames` is the stretch so far, and `coming` has the times of the next frame and of all that
+// follow it. This is the rule in NOTES.md, and it shares nothing with the code that it checks.
+pub spec fn is_likely(frames: [Frame], coming: [Time], slot: Int) -> Bool {
+  lost = slot - frames.size
+  frames.size >= 2 and lost <= frames.size and (coming.size == 1 or pace_returns(frames, coming))
+}
+
+// Whether one of the next 8 steps is from a half to one and a half times the average step.
+spec fn pace_returns(frames: [Frame], coming: [Time]) -> Bool {
+  first = frames.first() else return false
+  last = frames[frames.size - 1]
+  ticks = last.time - first.time
+  any at in 1..coming.size {
+    at <= 8 and ticks <= 2 * (coming[at] - coming[at - 1]) * (last.slot - first.slot) <= 3 * ticks
+  }
+}
+
 // How many steps after a gap are searched for the old pace.
 const lookahead = 8
 
-// Returns the latest slot that the next frame could plausibly have. `frames` is the stretch so far,
-// and `coming` has the times of the next frame and of all that follow it.
+// Returns the latest slot that the next frame could plausibly have.
 pub fn latest_slot(frames: [Frame], coming: [Time]) -> Slot {
   require 2 <= frames.size < max_frames, coming.size > 0
+  spec next = frames[frames.size - 1].slot + 1
+  claim if next <= 2 * frames.size { next <= result }
+  claim every slot: Int {
+    if slot > next { (slot <= result) == is_likely(frames, coming, slot) }
+  }
 
   first = frames[0]
   last = frames[frames.size - 1]

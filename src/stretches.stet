@@ -47,9 +47,19 @@ pub fn first_stretch(times: [Time], ticks_per_second: TicksPerSecond) -> Stretch
     is_ruled_out(frames, times[count], frames[count - 1].slot + 1)
   }
 
-  claim if 2 <= count < times.size {
-    is_ruled_out(frames, times[count], drops.latest_slot(frames, times[count..]))
+  claim every slot: Int {
+    if count < times.size and drops.is_likely(frames, times[count..], slot) {
+      is_ruled_out(frames, times[count], slot)
+    }
   }
+
+  // Frames are only called dropped where that's likely, and most of a stretch is never made up.
+  claim every at in 1..count {
+    frames[at].slot == frames[at - 1].slot + 1
+      or drops.is_likely(frames[..at], times[at..], frames[at].slot)
+  }
+
+  claim frames[count - 1].slot + 1 - count < count
 
   // No gap could have fewer dropped frames.
   claim every at in 1..count { is_ruled_out(frames[..at], times[at], frames[at].slot - 1) }
@@ -72,6 +82,12 @@ pub fn first_stretch(times: [Time], ticks_per_second: TicksPerSecond) -> Stretch
     invariant every i in 0..at { corridor.frames[i].time == times[i] }
     invariant every i in 1..at {
       is_ruled_out(corridor.frames[..i], times[i], corridor.frames[i].slot - 1)
+    }
+
+    invariant corridor.frames[at - 1].slot <= 2 * (at - 1)
+    invariant every i in 1..at {
+      corridor.frames[i].slot == corridor.frames[i - 1].slot + 1
+        or drops.is_likely(corridor.frames[..i], times[i..], corridor.frames[i].slot)
     }
 
     invariant every clock: SteadyClock {
