@@ -1,4 +1,6 @@
 // What it means for a steady clock to explain some timestamps. Only claims use this.
+part steady_lemmas
+
 import ./fraction { Ratio }
 import ./frames { Frame }
 
@@ -22,4 +24,26 @@ pub spec fn SteadyClock.explains(self, frames: [Frame]) -> Bool {
 // Whether it takes `rate` frames a second.
 pub spec fn SteadyClock.has_rate(self, rate: Ratio, ticks_per_second: Int) -> Bool {
   rate.denominator > 0 and rate.numerator * @period == ticks_per_second * @scale * rate.denominator
+}
+
+// Whether some steady clock with this rate, and any offset, explains the frames.
+pub spec fn fits(frames: [Frame], rate: Ratio, ticks_per_second: Int) -> Bool {
+  any clock: SteadyClock {
+    clock.explains(frames) and clock.has_rate(rate, ticks_per_second)
+  }
+}
+
+// Whether a period of `period / scale` ticks is less than a tick out between any two of the frames.
+// That's just when its rate fits them, but it doesn't need an offset.
+pub spec fn keeps_period(frames: [Frame], period: Int, scale: Int) -> Bool {
+  every from in frames {
+    every to in frames {
+      lateness(to, period, scale) - lateness(from, period, scale) < scale
+    }
+  }
+}
+
+// How many `scale`ths of a tick a frame is later than a clock that starts at 0.
+pub spec fn lateness(frame: Frame, period: Int, scale: Int) -> Int {
+  frame.time * scale - frame.slot * period
 }

@@ -1,7 +1,7 @@
 // A rate and an offset, which together say exactly when each frame of a stretch was taken.
-import ./fraction { Fraction }
+import ./fraction { Fraction, Ratio }
 import ./frames { Frame, Slot, TicksPerSecond, Time }
-import ./steady { SteadyClock, rounds_to }
+import ./steady { SteadyClock, fits, fitting_is_keeping_period, rounds_to }
 
 // So many frames in so many seconds, in lowest terms. The limits follow from those on frames.
 pub data Rate { frames: RateFrames, seconds: u64 } where seconds > 0
@@ -12,6 +12,8 @@ pub fn Rate.of(fraction: Fraction) -> Rate {
 }
 
 pub fn Rate.fraction(self) -> Fraction { Fraction(@frames, @seconds) }
+
+pub spec fn Rate.ratio(self) -> Ratio { Ratio { numerator: @frames, denominator: @seconds } }
 
 // The frame in slot n is at exactly
 //
@@ -43,12 +45,22 @@ pub fn fit(frames: [Frame], ticks_per_second: TicksPerSecond, rate: Rate) -> Tim
       and timing.clock().explains(frames)
   }
 
+  claim if fits(frames, rate.ratio(), ticks_per_second) { result is not none } by {
+    fitting_is_keeping_period(frames, rate.ratio(), ticks_per_second)
+  }
+
   unshifted = Timing { ticks_per_second, rate, first_time: frames[0].time, shift: 0 }
   var least = i128(0), most = i128(0)
+  spec var earliest = frames[0]
+  spec var latest = frames[0]
   for at, frame in frames {
     invariant every i in 0..at { least <= unshifted.error(frames[i]) <= most }
+    invariant frames.has(earliest) and least == unshifted.error(earliest)
+    invariant frames.has(latest) and most == unshifted.error(latest)
 
     error = unshifted.error(frame)
+    spec earliest = if error < least { frame } else { earliest }
+    spec latest = if error > most { frame } else { latest }
     least = min(least, error)
     most = max(most, error)
   }
@@ -57,7 +69,17 @@ pub fn fit(frames: [Frame], ticks_per_second: TicksPerSecond, rate: Rate) -> Tim
   // exactly on a tick, as it is in a clip that was cut from a recording that began at 0.
   tick = rate.frames
   grain = tick.gcd(ticks_per_second)
-  if most - least > tick - grain { return none }
+  prove most - least
+    == (latest.time - earliest.time) * tick
+      - (latest.slot - earliest.slot) * rate.seconds * ticks_per_second
+  proof gap_is_whole_grains(
+    latest.time - earliest.time,
+    tick,
+    (latest.slot - earliest.slot) * rate.seconds,
+    ticks_per_second,
+    grain,
+  )
+  if most > least + tick - grain { return none }
   half = tick / grain / 2 * grain
   shift = max(most - half, min(0, least + tick - grain - half))
   Timing { ..unshifted, shift: Int(shift) }
@@ -77,4 +99,14 @@ pub fn Timing.retime(self, frame: Frame, new_ticks_per_second: TicksPerSecond) -
   correction = (-@error(frame) * (2 * new_ticks_per_second)).floor_div(@rate.frames)
   scaled = i128(frame.time) * (2 * new_ticks_per_second) + correction
   (scaled + @ticks_per_second).floor_div(2 * @ticks_per_second)
+}
+
+// A difference of multiples of `grain` that's less than a tick is a whole grain less.
+proof fn gap_is_whole_grains(ticks: Int, tick: Int, seconds: Int, second: Int, grain: Int) {
+  require grain > 0, tick % grain == 0, second % grain == 0
+
+  spec gap = ticks * tick - seconds * second
+  claim if gap < tick { gap <= tick - grain }
+
+  prove tick - gap == grain * ((1 - ticks) * (tick / grain) + seconds * (second / grain))
 }
