@@ -6,11 +6,11 @@
 // the convex hull of the earlier ones, and each corner is added and removed once. So a frame takes
 // constant time on average (O'Rourke, "An on-line algorithm for fitting straight lines between data
 // ranges", 1981).
-part corridor_lemmas
+part corridor_hulls, corridor_lemmas
 
 import ./fraction { Fraction, Range, Ratio }
 import ./frames { Frame, Slot, TicksPerSecond, Time, max_frames, max_time }
-import ./steady { SteadyClock }
+import ./steady { SteadyClock, fits, fitting_is_keeping_period, keeps_period, lateness }
 
 // Ticks for each slot.
 data Slope { rise: Rise, run: Run }
@@ -66,11 +66,22 @@ fn Limit.tighten(edit self, frame: Frame) -> Bool {
     }
   }
 
+  claim result == ((old self).floor().height(frame) > 0)
+  claim if result { @is_tightened(old self, frame) } else { identical(self, old self) }
+
   if not @side.slope(@to, frame).is_below(@slope()) { return false }
 
   while @hull.size > 1 {
     invariant every i in 0..@hull.size {
       @hull[i] == (old @hull)[i + (old @hull).size - @hull.size]
+    }
+
+    invariant @hull.size <= (old @hull).size
+    invariant if @hull.size < (old @hull).size {
+      @hull.size > 0
+        and @side.steepest_line(@hull[0], frame)
+            .height((old @hull)[(old @hull).size - @hull.size - 1])
+          <= 0
     }
 
     if @side.steepest(@hull[0], frame).is_below(@side.steepest(@hull[1], frame)) { break }
@@ -88,10 +99,17 @@ fn Limit.add_corner(edit self, frame: Frame) {
     if (old self).is_drawn_from(frames) and frames.has(frame) { @is_drawn_from(frames) }
   }
 
+  claim @from == old @from and @to == old @to
+  claim if (old @hull).size > 0 { @side.adds_corner((old @hull).items(), @hull.items(), frame) }
+
   while @hull.size > 1 {
     // The corners that are left are the first of those that were there.
     invariant @hull.size <= (old @hull).size
     invariant every i in 0..@hull.size { @hull[i] == (old @hull)[i] }
+    invariant if @hull.size < (old @hull).size {
+      @hull.size > 0
+        and @side.edge(@hull[@hull.size - 1], frame).height((old @hull)[@hull.size]) <= 0
+    }
 
     before = @hull[@hull.size - 2]
     corner = @hull[@hull.size - 1]
@@ -106,9 +124,16 @@ fn Limit.add_corner(edit self, frame: Frame) {
 pub type Corridor { pub readonly frames: List<Frame>, upper: Limit, lower: Limit }
   claim @frames.size >= 2
   claim every frame in @frames { frame.slot <= @frames[@frames.size - 1].slot }
+  claim every earlier in @frames {
+    every later in @frames {
+      if earlier.slot <= later.slot { earlier.time <= later.time }
+    }
+  }
   // The limits come from real frames, which is why they rule out no clock that fits.
   claim @upper.side == :upper and @upper.is_drawn_from(@frames)
   claim @lower.side == :lower and @lower.is_drawn_from(@frames)
+  // And no other pair of frames is tighter, which is why every rate between them fits.
+  claim @upper.is_exact(@lower, @frames) and @lower.is_exact(@upper, @frames)
 
 pub fn Corridor.new(from: Frame, to: Frame) -> Corridor {
   require from.slot < to.slot, from.time <= to.time
@@ -128,6 +153,10 @@ pub fn Corridor.into_frames(take self) -> List<Frame> { take @frames }
 // Whether a steady clock could have stamped this frame too.
 pub fn Corridor.admits(self, frame: Frame) -> Bool {
   require frame.slot > @last().slot
+  claim if result {
+    @upper.line().height(frame) < 0 and @lower.line().height(frame) < 0
+  }
+
   claim every clock: SteadyClock {
     if clock.explains(@frames) and clock.stamps(frame.slot, frame.time) { result }
   } by {
@@ -179,13 +208,17 @@ pub fn Corridor.place(self, time: Time, latest: Slot) -> Frame? {
 // Adds a frame that it admits.
 pub fn Corridor.add(edit self, frame: Frame) {
   require frame.slot > @last().slot
+  proved require @admits(frame)
   claim @frames == old @frames + [frame]
 
   // An edge of a gate that cuts off no line now never will, so it's left out of the hull.
   top_cuts = @upper.tighten(frame)
   bottom_cuts = @lower.tighten(frame)
+  spec upper = @upper
+  spec lower = @lower
   if top_cuts { @lower.add_corner(frame) }
   if bottom_cuts { @upper.add_corner(frame) }
+  proof adding_is_exact(old @upper, old @lower, upper, lower, @upper, @lower, @frames, frame)
   @frames.push(frame)
 }
 
@@ -196,6 +229,14 @@ pub fn Corridor.rates(self, ticks_per_second: TicksPerSecond) -> Range {
   } by {
     rate_is_within(clock, rate, ticks_per_second, @upper.from, @upper.to)
     rate_is_within(clock, rate, ticks_per_second, @lower.from, @lower.to)
+  }
+
+  claim every rate: Ratio {
+    if result.holds(rate) { fits(@frames, rate, ticks_per_second) }
+  } by {
+    prove rate.numerator > 0
+    between_limits(self, ticks_per_second * rate.denominator, rate.numerator)
+    fitting_is_keeping_period(@frames, rate, ticks_per_second)
   }
 
   longest = @upper.slope()
