@@ -6,10 +6,13 @@
 // the convex hull of the earlier ones, and each corner is added and removed once. So a frame takes
 // constant time on average (O'Rourke, "An on-line algorithm for fitting straight lines between data
 // ranges", 1981).
+must not panic
+
 part corridor_hulls, corridor_lemmas
 
 import ./fraction { Fraction, Range, Ratio }
 import ./frames { Frame, Slot, TicksPerSecond, Time, max_frames, max_time }
+import ./timing { is_rate_sized }
 import ./steady { SteadyClock, fits, fitting_is_keeping_period, keeps_period, lateness }
 
 // Ticks for each slot.
@@ -30,11 +33,15 @@ fn Side.rise(self, from: Frame, to: Frame) -> Int {
 }
 
 fn Side.slope(self, from: Frame, to: Frame) -> Slope {
+  proved require from.slot < to.slot
+
   Slope { rise: @rise(from, to), run: to.slot - from.slot }
 }
 
 // The slope from the bottom of one frame's gate to the top of a later one's. No clock is as steep.
 fn Side.steepest(self, from: Frame, to: Frame) -> Slope {
+  proved require from.slot < to.slot
+
   Slope { rise: @rise(from, to) + 1, run: to.slot - from.slot }
 }
 
@@ -42,7 +49,11 @@ fn Side.steepest(self, from: Frame, to: Frame) -> Slope {
 // tighter pair could start, in order.
 type Limit { side: Side, from: Frame, to: Frame, hull: Deque<Frame> }
 
-fn Limit.slope(self) -> Slope { @side.steepest(@from, @to) }
+fn Limit.slope(self) -> Slope {
+  proved require @from.slot < @to.slot
+
+  @side.steepest(@from, @to)
+}
 
 spec fn Limit.is_drawn_from(self, frames: [Frame]) -> Bool {
   frames.has(@from)
@@ -51,14 +62,24 @@ spec fn Limit.is_drawn_from(self, frames: [Frame]) -> Bool {
     and every i in 0..@hull.size { frames.has(@hull[i]) }
 }
 
+// Whether the hull has corners, in order, and the frame comes after them all.
+spec fn Limit.is_before(self, frame: Frame) -> Bool {
+  @hull.size > 0
+    and (every i in 1..@hull.size { @hull[i - 1].slot < @hull[i].slot })
+    and every i in 0..@hull.size { @hull[i].slot < frame.slot }
+}
+
 // Whether even the steepest line passes below a later frame's gate.
 fn Limit.excludes(self, frame: Frame) -> Bool {
+  proved require @from.slot < @to.slot < frame.slot
+
   needed = Slope { rise: @side.rise(@to, frame) - 1, run: frame.slot - @to.slot }
   not needed.is_below(@slope())
 }
 
 // Lowers the limit if its line passes above a later frame's gate, and returns whether it did.
 fn Limit.tighten(edit self, frame: Frame) -> Bool {
+  proved require @from.slot < @to.slot < frame.slot, @is_before(frame)
   claim @side == old @side
   claim every frames: [Frame] {
     if (old self).is_drawn_from(frames) and frames.all(other => other.slot < frame.slot) {
@@ -94,6 +115,7 @@ fn Limit.tighten(edit self, frame: Frame) -> Bool {
 }
 
 fn Limit.add_corner(edit self, frame: Frame) {
+  proved require @is_before(frame)
   claim @side == old @side
   claim every frames: [Frame] {
     if (old self).is_drawn_from(frames) and frames.has(frame) { @is_drawn_from(frames) }
@@ -224,6 +246,8 @@ pub fn Corridor.add(edit self, frame: Frame) {
 
 // The rates that fit, in frames a second.
 pub fn Corridor.rates(self, ticks_per_second: TicksPerSecond) -> Range {
+  claim result.is_usable()
+  claim is_rate_sized(result.mediant())
   claim every clock: SteadyClock, rate: Ratio {
     if clock.explains(@frames) and clock.has_rate(rate, ticks_per_second) { result.holds(rate) }
   } by {

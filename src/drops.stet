@@ -26,7 +26,8 @@ const lookahead = 8
 pub fn latest_slot(frames: [Frame], coming: [Time]) -> Slot {
   require 2 <= frames.size < max_frames, coming.size > 0
   spec next = frames[frames.size - 1].slot + 1
-  claim if next <= 2 * frames.size { next <= result }
+  proved require next <= 2 * frames.size
+  claim next <= result
   claim every slot: Int {
     if slot > next { (slot <= result) == is_likely(frames, coming, slot) }
   }

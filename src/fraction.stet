@@ -1,4 +1,5 @@
 // Exact fractions, and the simplest one in a range.
+must not panic
 
 pub data Fraction { numerator: i128, denominator: i128 } where denominator > 0
 
@@ -11,11 +12,34 @@ pub fn Fraction.new(numerator: i128, denominator: i128) -> Fraction {
   Fraction { numerator, denominator }
 }
 
+// The product of two numbers up to this fits in 128 bits.
+const max_term: i128 = 13_000_000_000_000_000_000
+
+pub spec fn Fraction.is_small(self) -> Bool {
+  0 <= @numerator <= max_term and @denominator <= max_term
+}
+
+// Whether it has some fractions, and its ends are small enough to compare.
+pub spec fn Range.is_usable(self) -> Bool {
+  if @high is some(high)
+      and not (high.is_small()
+        and @low.numerator * high.denominator < high.numerator * @low.denominator) {
+    return false
+  }
+
+  @low.is_small()
+}
+
 pub fn Fraction.is_below(self, other: Fraction) -> Bool {
+  proved require @is_small(), other.is_small()
+
   @numerator * other.denominator < other.numerator * @denominator
 }
 
 pub fn Range.has(self, fraction: Fraction) -> Bool {
+  proved require @is_usable(), fraction.is_small()
+  claim result == @holds(fraction.ratio())
+
   if @high is some(high) and not fraction.is_below(high) { return false }
   @low.is_below(fraction)
 }
@@ -36,13 +60,52 @@ pub spec fn Range.holds(self, ratio: Ratio) -> Bool {
   ratio.denominator > 0 and @low.numerator * ratio.denominator < ratio.numerator * @low.denominator
 }
 
+// A fraction in the range that's made by adding its ends' numerators, and their denominators.
+pub spec fn Range.mediant(self) -> Ratio {
+  high = @high else return Ratio { numerator: @low.numerator + 1, denominator: @low.denominator }
+  Ratio {
+    numerator: @low.numerator + high.numerator,
+    denominator: @low.denominator + high.denominator,
+  }
+}
+
+// Each call of `simplest` at least halves its mediant's weight, which starts below 2^max_calls.
+spec fn Ratio.weight(self) -> Int {
+  @numerator * @denominator * if @numerator < @denominator { 2 } else { 1 }
+}
+
+proof fn weight_halves(ratio: Ratio, whole: Int, calls_left: Int) {
+  spec rest = ratio.numerator - whole * ratio.denominator
+
+  require 0 <= whole, 0 < rest < ratio.denominator, calls_left >= 0
+  require ratio.numerator <= 2 * max_term, ratio.denominator <= 2 * max_term
+  require calls_left == max_calls or ratio.weight() < 2.power(calls_left)
+
+  claim calls_left > 0
+  claim Ratio { numerator: ratio.denominator, denominator: rest }.weight() < 2.power(calls_left - 1)
+
+  prove ratio.numerator * ratio.denominator <= 4 * max_term * max_term
+  prove ratio.weight() <= 8 * max_term * max_term
+  prove 8 * max_term * max_term < 2.power(max_calls)
+  prove ratio.weight() < 2.power(calls_left) by { cases calls_left == max_calls }
+  prove 2 * ratio.denominator * rest <= ratio.weight() by { cases whole == 0 }
+}
+
+const max_calls = 131
+type Calls = Int where 0 <= it <= max_calls
+
 // Returns the fraction in the range that has the smallest denominator, and of those the lowest.
 //
 // Each call finds one term of its continued fraction. The numbers shrink as in Euclid's algorithm,
-// so 64-bit ones take fewer than 100 calls.
-pub fn Range.simplest(self) -> Fraction {
-  require if @high is some(high) { @low.is_below(high) }
+// so `calls_left` never runs out. It's only there to show that the stack doesn't either.
+pub fn Range.simplest(self, calls_left: Calls = max_calls) -> Fraction {
+  proved require @is_usable()
+  proved require calls_left == max_calls
+    or @high is none
+    or @mediant().weight() < 2.power(calls_left)
+  decreases calls_left
   claim @holds(result.ratio())
+  claim result.numerator <= @mediant().numerator and result.denominator <= @mediant().denominator
   claim every other: Ratio {
     if @holds(other) {
       result.denominator <= other.denominator and result.numerator <= other.numerator
@@ -51,6 +114,7 @@ pub fn Range.simplest(self) -> Fraction {
 
   whole = @low.numerator / @low.denominator
   high = @high else return Fraction(whole + 1, 1)
+  prove whole * high.denominator < high.numerator
   high_rest = high.numerator - whole * high.denominator
   if high_rest > high.denominator { return Fraction(whole + 1, 1) }
 
@@ -61,7 +125,14 @@ pub fn Range.simplest(self) -> Fraction {
     high: if low_rest > 0 { Fraction(@low.denominator, low_rest) } else { none },
   }
 
-  rest = inverted.simplest()
+  prove inverted.is_usable()
+  proof weight_halves(@mediant(), whole, calls_left)
+  prove if low_rest > 0 {
+    inverted.mediant().numerator == @mediant().denominator
+      and inverted.mediant().denominator == @mediant().numerator - whole * @mediant().denominator
+  }
+
+  rest = inverted.simplest(calls_left - 1)
 
   // Any other fraction in the range turns into one in the inverted range, so it's no simpler.
   prove every other: Ratio {
@@ -82,6 +153,7 @@ pub fn Range.simplest(self) -> Fraction {
 // Writes a fraction that isn't negative with six decimal places.
 pub fn Fraction.decimal(self, rounding: Round) -> Text {
   require @numerator >= 0
+  proved require @numerator <= max_term
 
   millionths = (@numerator * 1_000_000).div_round(@denominator, rounding) else never
   "{millionths / 1_000_000}.{Int(millionths % 1_000_000).zero_pad(6)}"

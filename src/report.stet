@@ -92,6 +92,8 @@ fn offset_text(timing: Timing) -> Text {
 
 // The ends are rounded outward, so that no possible rate is left out.
 fn range_text(rates: Range) -> Text {
+  proved require rates.is_usable()
+
   low = rates.low.decimal(:floor)
   high = rates.high else return "above {low} fps"
   "{low} to {high.decimal(:ceiling)} fps"

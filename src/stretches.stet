@@ -1,13 +1,22 @@
 // Splits a clip into stretches, each of which follows one steady clock.
+must not panic
+
 import ./corridor { Corridor }
 import ./drops
 import ./fraction { Fraction, Range, Ratio }
 import ./frames { Frame, TicksPerSecond, Time, max_frames }
-import ./steady { SteadyClock }
-import ./timing { Rate, Timing, fit }
+import ./steady { SteadyClock, fits, fitting_is_keeping_period }
+import ./timing { Rate, Timing, fit, is_rate_sized }
 
 // `rates` has all the rates that fit the frames, and `timing` has the simplest of them.
-pub data Stretch { frames: List<Frame>, rates: Range, timing: Timing }
+pub type Stretch {
+  pub readonly frames: List<Frame>,
+  pub readonly rates: Range,
+  pub readonly timing: Timing,
+}
+  claim @frames.size > 0 and @frames[0].slot == 0 and @rates.is_usable()
+  // Its rate and offset give back each of its timestamps.
+  claim @timing.clock().explains(@frames)
 
 // Whether no steady clock could follow the frames with one at this time, in any slot up to
 // `latest`.
@@ -42,6 +51,11 @@ pub fn first_stretch(times: [Time], ticks_per_second: TicksPerSecond) -> Stretch
     }
   }
 
+  // And every rate in its range does fit.
+  claim every rate: Ratio {
+    if result.rates.holds(rate) { fits(frames, rate, ticks_per_second) }
+  }
+
   // It ends only if no clock could include the next frame, even after likely drops.
   claim if count < times.size {
     is_ruled_out(frames, times[count], frames[count - 1].slot + 1)
@@ -73,6 +87,12 @@ pub fn first_stretch(times: [Time], ticks_per_second: TicksPerSecond) -> Stretch
 
   first = Frame { slot: 0, time: times[0] }
   if times.size == 1 or times[1] < times[0] {
+    prove every rate: Ratio {
+      if rate.numerator > 0 and rate.denominator > 0 { fits([first], rate, ticks_per_second) }
+    } by {
+      fitting_is_keeping_period([first], rate, ticks_per_second)
+    }
+
     return with_simplest_rate([first], Range { low: Fraction(0, 1), high: none }, ticks_per_second)
   }
 
@@ -114,8 +134,13 @@ fn with_simplest_rate(
   rates: Range,
   ticks_per_second: TicksPerSecond,
 ) -> Stretch {
-  timing = fit(frames, ticks_per_second, Rate.of(rates.simplest()))
-    else panic("every rate in a corridor's range fits its frames")
+  proved require frames.size > 0, frames[0].slot == 0
+  proved require rates.is_usable(), is_rate_sized(rates.mediant())
+  proved require every rate: Ratio {
+    if rates.holds(rate) { fits(frames, rate, ticks_per_second) }
+  }
+
+  timing = fit(frames, ticks_per_second, Rate.of(rates.simplest())) else never
   Stretch { frames, rates, timing }
 }
 

@@ -1,13 +1,22 @@
 // A rate and an offset, which together say exactly when each frame of a stretch was taken.
+must not panic
+
 import ./fraction { Fraction, Ratio }
 import ./frames { Frame, Slot, TicksPerSecond, Time }
 import ./steady { SteadyClock, fits, fitting_is_keeping_period, rounds_to }
 
 // So many frames in so many seconds, in lowest terms. The limits follow from those on frames.
 pub data Rate { frames: RateFrames, seconds: u64 } where seconds > 0
-type RateFrames = Int where 1 <= it <= 9_000_000_000_000_000_000
+type RateFrames = Int where 1 <= it <= max_rate_frames
+const max_rate_frames = 9_000_000_000_000_000_000
+
+pub spec fn is_rate_sized(ratio: Ratio) -> Bool {
+  ratio.numerator <= max_rate_frames and ratio.denominator <= u64.max_value()
+}
 
 pub fn Rate.of(fraction: Fraction) -> Rate {
+  proved require fraction.numerator > 0, is_rate_sized(fraction.ratio())
+
   Rate { frames: Int(fraction.numerator), seconds: u64(fraction.denominator) }
 }
 
@@ -88,6 +97,7 @@ pub fn fit(frames: [Frame], ticks_per_second: TicksPerSecond, rate: Rate) -> Tim
 // Returns a frame's exact time on a clock with other ticks, rounded to the nearest, with halves
 // going up. The frame has to be one that this timing gives back.
 pub fn Timing.retime(self, frame: Frame, new_ticks_per_second: TicksPerSecond) -> i128 {
+  proved require @clock().stamps(frame.slot, frame.time)
   claim rounds_to(
     (@clock().start + frame.slot * @clock().period) * new_ticks_per_second,
     @clock().scale * @ticks_per_second,
