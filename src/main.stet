@@ -41,7 +41,9 @@ fn main() -> u8 {
     show: options.show,
   }
 
-  io.with_stdout(add => report.write(times, settings, add)) catch e {
+  _ = report.write(times, settings) catch e {
+    // A reader such as `head` has had enough, so end quietly, as other commands do.
+    if e.reason is :closed { return 141 }
     return io.report(3, "framerate: the report is incomplete: {e}")
   }
 

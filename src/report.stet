@@ -1,6 +1,9 @@
 // Writes what was found about each stretch of a clip.
+part report_layout
+
+import io
 import ./fraction { Range }
-import ./frames { TicksPerSecond, Time }
+import ./frames { Frame, TicksPerSecond, Time, max_frames }
 import ./stretches { Stretch, first_stretch }
 import ./timing { Rate, Timing }
 
@@ -11,44 +14,119 @@ pub data Settings { ticks: TicksPerSecond, new_ticks: TicksPerSecond, show: Show
 
 const chunk_bytes = 1 << 16
 
-pub fn write<E>(times: [Time], settings: Settings, add: fn([u8]) fails E) {
-  var done = 0, number = 0
+// Prints the report. The result is only for claims, and has what it printed about each stretch.
+pub fn write(times: [Time], settings: Settings) -> ProofOnly<List<Section>> {
+  proved require times.size <= max_frames
+
+  // Every frame is in exactly one stretch, in order.
+  claim if succeeds { result.flat_map(section => section.times()) == times }
+
+  // Each stretch is the one that `first_stretch` finds after those before it, and is described with
+  // its own number and its first frame's.
+  claim if succeeds {
+    every at, section in result {
+      section.done == frames_in(result[..at])
+        and section.done < times.size
+        and section.stretch == first_stretch(times[section.done..], settings.ticks)
+        and if settings.show != :times {
+          section.description == describe(section.stretch, at + 1, section.done + 1)
+        }
+    }
+  }
+
+  // It prints those, and one new time for each of their frames, and nothing else.
+  claim if succeeds {
+    io.printed() == result.flat_map(section => section.text(settings))
+  }
+
+  var pending = List<u8>(), done = 0, number = 0
+  spec var sections = List<Section>()
   while done < times.size {
-    stretch = first_stretch(times[done..], settings.ticks)
-    number += 1
-    match settings.show {
-      :all => {
-        add(describe(stretch, number, done + 1))
-        add("  times at {settings.new_ticks} ticks a second:\n")
-        write_times(stretch, settings.new_ticks, "    ", add)
-      }
-      :stretches => add(describe(stretch, number, done + 1))
-      :times => write_times(stretch, settings.new_ticks, "", add)
+    invariant 0 <= number <= done <= times.size
+      and number == sections.size
+      and done == frames_in(sections)
+    invariant sections.flat_map(section => section.times()) == times[..done]
+    invariant every at, section in sections {
+      section.done == frames_in(sections[..at])
+        and section.done < times.size
+        and section.stretch == first_stretch(times[section.done..], settings.ticks)
+        and if settings.show != :times {
+          section.description == describe(section.stretch, at + 1, section.done + 1)
+        }
     }
 
+    invariant io.printed() is some(out)
+      and out + pending == sections.flat_map(section => section.text(settings))
+
+    stretch = first_stretch(times[done..], settings.ticks)
+    number += 1
+    description = if settings.show == :times { "" } else { describe(stretch, number, done + 1) }
+    write_section(edit pending, stretch, description, settings)
+    spec sections = sections + [Section { done, stretch, description }]
     done += stretch.frames.size
+  }
+
+  io.write_stdout(pending)
+  proof_only(sections)
+}
+
+fn write_section(edit pending: List<u8>, stretch: Stretch, description: Str, settings: Settings) {
+  claim if succeeds {
+    io.printed() is some(out)
+      and out + pending == old pending + section_text(stretch, description, settings)
+  }
+
+  match settings.show {
+    :all => {
+      pending.extend(description)
+      pending.extend("  times at {settings.new_ticks} ticks a second:\n")
+      write_times(edit pending, stretch, settings.new_ticks, "    ")
+    }
+    :stretches => {
+      pending.extend(description)
+      print_if_full(edit pending)
+    }
+    :times => write_times(edit pending, stretch, settings.new_ticks, "")
   }
 }
 
-fn write_times<E>(stretch: Stretch, new_ticks: TicksPerSecond, indent: Str, add: fn([u8]) fails E) {
-  var chunk = List<u8>()
-  for frame in stretch.frames {
-    time = stretch.timing.retime(frame, new_ticks)
-    chunk.extend(indent)
-    if Int.of(time) is some(narrow) {
-      chunk.extend_number(narrow, 10)
-    } else {
-      chunk.extend("{time}")
-    }
-
-    chunk.push('\n')
-    if chunk.size >= chunk_bytes {
-      add(chunk)
-      chunk.clear()
-    }
+fn write_times(edit pending: List<u8>, stretch: Stretch, new_ticks: TicksPerSecond, indent: Str) {
+  claim if succeeds {
+    io.printed() is some(out)
+      and out + pending
+        == old pending + time_lines(stretch.timing, stretch.frames, new_ticks, indent)
   }
 
-  add(chunk)
+  for at, frame in stretch.frames {
+    invariant io.printed() is some(out)
+      and out + pending
+        == old pending + time_lines(stretch.timing, stretch.frames[..at], new_ticks, indent)
+
+    add_line(edit pending, indent, stretch.timing.retime(frame, new_ticks))
+    print_if_full(edit pending)
+  }
+}
+
+fn add_line(edit pending: List<u8>, indent: Str, time: i128) {
+  claim pending == old pending + line(indent, time)
+
+  pending.extend(indent)
+  if Int.of(time) is some(narrow) {
+    pending.extend_number(narrow, 10)
+  } else {
+    pending.extend("{time}")
+  }
+
+  pending.push('\n')
+}
+
+fn print_if_full(edit pending: List<u8>) {
+  claim if succeeds { io.printed() is some(out) and out + pending == old pending }
+
+  if pending.size >= chunk_bytes {
+    io.write_stdout(pending)
+    pending.clear()
+  }
 }
 
 // Stretches and frames are numbered from 1, and only the frames that are in the input count.

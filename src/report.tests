@@ -1,4 +1,7 @@
+import system { FakeStdout }
 import ./clips { film, recording }
+
+with Stdout, Console = FakeStdout.new()
 
 fn report(times: [Time], ticks: TicksPerSecond = 1000) -> Text {
   written(times, Settings { ticks, new_ticks: 1, show: :stretches })
@@ -11,9 +14,9 @@ fn new_times(times: [Time], ticks: TicksPerSecond, new_ticks: TicksPerSecond) ->
 fn as_lines(times: [Time]) -> Text { times.map(time => "{time}\n").join("") }
 
 fn written(times: [Time], settings: Settings) -> Text {
-  var output = List<u8>()
-  write(times, settings, bytes => output.extend(bytes))
-  output.into_text() else panic("the report isn't UTF-8")
+  before = Stdout.out.size
+  _ = write(times, settings)
+  Stdout.out[before..].utf8() else panic("the report isn't UTF-8")
 }
 
 expect report(film(1, 18_001)) == """

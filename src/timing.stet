@@ -94,6 +94,13 @@ pub fn fit(frames: [Frame], ticks_per_second: TicksPerSecond, rate: Rate) -> Tim
   Timing { ..unshifted, shift: Int(shift) }
 }
 
+// A slot's exact time on a clock with other ticks, plus a half, rounded down.
+pub spec fn Timing.new_time(self, slot: Int, new_ticks_per_second: Int) -> Int {
+  exact = (@clock().start + slot * @clock().period) * new_ticks_per_second
+  scale = @clock().scale * @ticks_per_second
+  (2 * exact + scale).floor_div(2 * scale)
+}
+
 // Returns a frame's exact time on a clock with other ticks, rounded to the nearest, with halves
 // going up. The frame has to be one that this timing gives back.
 pub fn Timing.retime(self, frame: Frame, new_ticks_per_second: TicksPerSecond) -> i128 {
@@ -103,6 +110,8 @@ pub fn Timing.retime(self, frame: Frame, new_ticks_per_second: TicksPerSecond) -
     @clock().scale * @ticks_per_second,
     result,
   )
+
+  claim result == @new_time(frame.slot, new_ticks_per_second)
 
   // The exact time in parts is too large to scale, so the timestamp and its error are scaled apart.
   // Rounding the error down first can't change the answer, as all that's added to it is whole.
