@@ -1,4 +1,6 @@
 // Writes what was found about each stretch of a clip.
+must not panic
+
 part report_layout
 
 import io
@@ -21,48 +23,44 @@ pub fn write(times: [Time], settings: Settings) -> ProofOnly<List<Section>> {
   // Every frame is in exactly one stretch, in order.
   claim if succeeds { result.flat_map(section => section.times()) == times }
 
-  // Each stretch is the one that `first_stretch` finds after those before it, and is described with
-  // its own number and its first frame's.
+  // Each stretch is the one that `first_stretch` finds after those before it.
   claim if succeeds {
     every at, section in result {
-      section.done == frames_in(result[..at])
+      section.follows(result[..at])
         and section.done < times.size
         and section.stretch == first_stretch(times[section.done..], settings.ticks)
-        and if settings.show != :times {
-          section.description == describe(section.stretch, at + 1, section.done + 1)
-        }
+        and (settings.show == :times or section.rates == rates_text(section.stretch))
     }
   }
 
-  // It prints those, and one new time for each of their frames, and nothing else.
+  // It prints those, with one new time for each of their frames, and nothing else.
   claim if succeeds {
     io.printed() == result.flat_map(section => section.text(settings))
   }
+
+  // It only fails if its output is lost.
+  claim fails == (io.write_stdout failed _)
 
   var pending = List<u8>(), done = 0, number = 0
   spec var sections = List<Section>()
   while done < times.size {
     invariant 0 <= number <= done <= times.size
-      and number == sections.size
-      and done == frames_in(sections)
+    invariant number == sections.size and done == frames_in(sections)
     invariant sections.flat_map(section => section.times()) == times[..done]
     invariant every at, section in sections {
-      section.done == frames_in(sections[..at])
+      section.follows(sections[..at])
         and section.done < times.size
         and section.stretch == first_stretch(times[section.done..], settings.ticks)
-        and if settings.show != :times {
-          section.description == describe(section.stretch, at + 1, section.done + 1)
-        }
+        and (settings.show == :times or section.rates == rates_text(section.stretch))
     }
 
-    invariant io.printed() is some(out)
-      and out + pending == sections.flat_map(section => section.text(settings))
+    invariant has_written(pending, sections.flat_map(section => section.text(settings)))
 
     stretch = first_stretch(times[done..], settings.ticks)
     number += 1
-    description = if settings.show == :times { "" } else { describe(stretch, number, done + 1) }
-    write_section(edit pending, stretch, description, settings)
-    spec sections = sections + [Section { done, stretch, description }]
+    rates = if settings.show == :times { "" } else { rates_text(stretch) }
+    write_section(edit pending, stretch, number, done, rates, settings)
+    spec sections = sections + [Section { stretch, number, done, rates }]
     done += stretch.frames.size
   }
 
@@ -70,37 +68,78 @@ pub fn write(times: [Time], settings: Settings) -> ProofOnly<List<Section>> {
   proof_only(sections)
 }
 
-fn write_section(edit pending: List<u8>, stretch: Stretch, description: Str, settings: Settings) {
+fn write_section(
+  edit pending: List<u8>,
+  stretch: Stretch,
+  number: Size,
+  done: Size,
+  rates: Str,
+  settings: Settings,
+) {
   claim if succeeds {
-    io.printed() is some(out)
-      and out + pending == old pending + section_text(stretch, description, settings)
+    has_written(pending, old pending + Section { stretch, number, done, rates }.text(settings))
+  }
+
+  if settings.show != :times {
+    pending.extend(heading(stretch.frames, number, done))
+    pending.extend(rates)
+    write_drops(edit pending, stretch.frames, done)
+    print_if_full(edit pending)
   }
 
   match settings.show {
     :all => {
-      pending.extend(description)
       pending.extend("  times at {settings.new_ticks} ticks a second:\n")
       write_times(edit pending, stretch, settings.new_ticks, "    ")
     }
-    :stretches => {
-      pending.extend(description)
+    :stretches => {}
+    :times => write_times(edit pending, stretch, settings.new_ticks, "")
+  }
+}
+
+// Stretches and frames are numbered from 1, and only the frames that are in the input count.
+fn heading(frames: [Frame], number: Size, done: Size) -> Text {
+  require frames.size > 0
+
+  if frames.size == 1 {
+    return "stretch {number}: frame {done + 1} alone, at tick {frames[0].time}\n"
+  }
+
+  var text = "stretch {number}: frames {done + 1} to {done + frames.size}, "
+  text.add("ticks {frames[0].time} to {frames[frames.size - 1].time}\n")
+  text
+}
+
+fn write_drops(edit pending: List<u8>, frames: [Frame], done: Size) {
+  require frames.size > 0
+  claim if succeeds {
+    has_written(pending, old pending + drop_lines(frames, done, frames.size))
+  }
+
+  for at in 1..frames.size {
+    invariant has_written(pending, old pending + drop_lines(frames, done, at))
+
+    dropped = frames[at].slot - frames[at - 1].slot - 1
+    if dropped > 0 {
+      pending.extend("  likely dropped: {dropped} before frame {done + at + 1}\n")
       print_if_full(edit pending)
     }
-    :times => write_times(edit pending, stretch, settings.new_ticks, "")
   }
 }
 
 fn write_times(edit pending: List<u8>, stretch: Stretch, new_ticks: TicksPerSecond, indent: Str) {
   claim if succeeds {
-    io.printed() is some(out)
-      and out + pending
-        == old pending + time_lines(stretch.timing, stretch.frames, new_ticks, indent)
+    has_written(
+      pending,
+      old pending + time_lines(stretch.timing, stretch.frames, new_ticks, indent),
+    )
   }
 
   for at, frame in stretch.frames {
-    invariant io.printed() is some(out)
-      and out + pending
-        == old pending + time_lines(stretch.timing, stretch.frames[..at], new_ticks, indent)
+    invariant has_written(
+      pending,
+      old pending + time_lines(stretch.timing, stretch.frames[..at], new_ticks, indent),
+    )
 
     add_line(edit pending, indent, stretch.timing.retime(frame, new_ticks))
     print_if_full(edit pending)
@@ -121,7 +160,7 @@ fn add_line(edit pending: List<u8>, indent: Str, time: i128) {
 }
 
 fn print_if_full(edit pending: List<u8>) {
-  claim if succeeds { io.printed() is some(out) and out + pending == old pending }
+  claim if succeeds { has_written(pending, old pending) }
 
   if pending.size >= chunk_bytes {
     io.write_stdout(pending)
@@ -129,27 +168,15 @@ fn print_if_full(edit pending: List<u8>) {
   }
 }
 
-// Stretches and frames are numbered from 1, and only the frames that are in the input count.
-fn describe(stretch: Stretch, number: Int, first_frame: Int) -> Text {
-  frames = stretch.frames
-  if frames.size == 1 {
-    return "stretch {number}: frame {first_frame} alone, at tick {frames[0].time}\n"
-  }
+// A frame on its own has no rate to speak of.
+fn rates_text(stretch: Stretch) -> Text {
+  if stretch.frames.size == 1 { return "" }
 
-  var text = "stretch {number}: frames {first_frame} to {first_frame + frames.size - 1}, "
-  text.add("ticks {frames[0].time} to {frames[frames.size - 1].time}\n")
-  text.add("  rate: {rate_text(stretch.timing.rate)}\n")
+  var text = "  rate: {rate_text(stretch.timing.rate)}\n"
   text.add("  offset: {offset_text(stretch.timing)}\n")
   text.add("  possible rates: {range_text(stretch.rates)}\n")
   for other in stretch.standard_alternatives() {
     text.add("  also fits: {rate_text(other.rate)}, offset {offset_text(other)}\n")
-  }
-
-  for at in 1..frames.size {
-    dropped = frames[at].slot - frames[at - 1].slot - 1
-    if dropped > 0 {
-      text.add("  likely dropped: {dropped} before frame {first_frame + at}\n")
-    }
   }
 
   text

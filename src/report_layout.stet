@@ -1,27 +1,55 @@
 // What a report is made of. Only claims use this.
 part of report
 
-// One stretch's part of the report. `done` frames of the clip come before it.
-pub spec data Section { done: Int, stretch: Stretch, description: [u8] }
+// Whether this is what has been printed, followed by what's waiting to be.
+spec fn has_written(pending: [u8], text: [u8]) -> Bool {
+  io.printed() is some(printed) and printed + pending == text
+}
+
+// One stretch's part of the report. `done` frames of the clip come before it, and `rates` has its
+// lines about rates and offsets.
+pub spec data Section { stretch: Stretch, number: Int, done: Int, rates: [u8] }
 
 spec fn Section.times(self) -> [Time] { @stretch.frames.map(frame => frame.time) }
+
+spec fn Section.follows(self, earlier: [Section]) -> Bool {
+  @number == earlier.size + 1 and @done == frames_in(earlier)
+}
 
 spec fn frames_in(sections: [Section]) -> Int {
   sections.sum(section => section.stretch.frames.size)
 }
 
 spec fn Section.text(self, settings: Settings) -> [u8] {
-  section_text(@stretch, @description, settings)
+  frames = @stretch.frames
+  findings = @heading() + @rates + drop_lines(frames, @done, frames.size)
+  match settings.show {
+    :all => findings
+      + "  times at {settings.new_ticks} ticks a second:\n".bytes
+      + time_lines(@stretch.timing, frames, settings.new_ticks, "    ")
+    :stretches => findings
+    :times => time_lines(@stretch.timing, frames, settings.new_ticks, "")
+  }
 }
 
-spec fn section_text(stretch: Stretch, description: [u8], settings: Settings) -> [u8] {
-  match settings.show {
-    :all => description
-      + "  times at {settings.new_ticks} ticks a second:\n".bytes
-      + time_lines(stretch.timing, stretch.frames, settings.new_ticks, "    ")
-    :stretches => description
-    :times => time_lines(stretch.timing, stretch.frames, settings.new_ticks, "")
+spec fn Section.heading(self) -> [u8] {
+  times = @times()
+  first = times.first() else return []
+  if times.size == 1 {
+    return "stretch {@number}: frame {@done + 1} alone, at tick {first}\n"
   }
+
+  "stretch {@number}: frames {@done + 1} to {@done + times.size}, ".bytes
+    + "ticks {first} to {times[times.size - 1]}\n".bytes
+}
+
+// A line for each of the first `count` frames that comes after empty slots.
+spec fn drop_lines(frames: [Frame], done: Int, count: Int) -> [u8] {
+  if not 2 <= count <= frames.size { return [] }
+  earlier = drop_lines(frames, done, count - 1)
+  empty = frames[count - 1].slot - frames[count - 2].slot - 1
+  if empty <= 0 { return earlier }
+  earlier + "  likely dropped: {empty} before frame {done + count}\n".bytes
 }
 
 // A line for each frame, with its new time.

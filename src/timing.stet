@@ -29,7 +29,8 @@ pub spec fn Rate.ratio(self) -> Ratio { Ratio { numerator: @frames, denominator:
 //     first_time + (shift + n * ticks_per_second * rate.seconds) / rate.frames
 //
 // ticks. To stay with whole numbers, this file counts in parts, of which a tick has `rate.frames`.
-pub data Timing { ticks_per_second: TicksPerSecond, rate: Rate, first_time: Time, shift: Int }
+pub data Timing { ticks_per_second: TicksPerSecond, rate: Rate, first_time: Time, shift: Shift }
+type Shift = Int where -max_rate_frames <= it <= max_rate_frames
 
 pub spec fn Timing.clock(self) -> SteadyClock {
   SteadyClock {
