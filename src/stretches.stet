@@ -17,6 +17,10 @@ pub type Stretch {
   claim @frames.size > 0 and @frames[0].slot == 0 and @rates.is_usable()
   // Its rate and offset give back each of its timestamps.
   claim @timing.clock().explains(@frames)
+  // Its range has every rate that fits, and no other.
+  claim every rate: Ratio {
+    @rates.holds(rate) == fits(@frames, rate, @timing.ticks_per_second)
+  }
 
 // Whether no steady clock could follow the frames with one at this time, in any slot up to
 // `latest`.
@@ -32,6 +36,7 @@ spec fn is_ruled_out(frames: [Frame], time: Int, latest: Int) -> Bool {
 // can, so frames only count as dropped where no steady rate could do without them.
 pub fn first_stretch(times: [Time], ticks_per_second: TicksPerSecond) -> Stretch {
   require 0 < times.size <= max_frames
+  claim terminates
   spec frames = result.frames
   spec count = result.frames.size
 
@@ -44,10 +49,13 @@ pub fn first_stretch(times: [Time], ticks_per_second: TicksPerSecond) -> Stretch
   claim result.timing.ticks_per_second == ticks_per_second
   claim result.timing.clock().explains(frames)
 
-  // No rate that fits has a smaller denominator, or is outside its range.
+  // No rate that fits has a smaller denominator or numerator, or is outside its range. So of
+  // several whole rates, it has the lowest.
   claim every clock: SteadyClock, rate: Ratio {
     if clock.explains(frames) and clock.has_rate(rate, ticks_per_second) {
-      result.timing.rate.seconds <= rate.denominator and result.rates.holds(rate)
+      result.timing.rate.seconds <= rate.denominator
+        and result.timing.rate.frames <= rate.numerator
+        and result.rates.holds(rate)
     }
   }
 
@@ -136,9 +144,7 @@ fn with_simplest_rate(
 ) -> Stretch {
   proved require frames.size > 0, frames[0].slot == 0
   proved require rates.is_usable(), is_rate_sized(rates.mediant())
-  proved require every rate: Ratio {
-    if rates.holds(rate) { fits(frames, rate, ticks_per_second) }
-  }
+  proved require every rate: Ratio { rates.holds(rate) == fits(frames, rate, ticks_per_second) }
 
   timing = fit(frames, ticks_per_second, Rate.of(rates.simplest())) else never
   Stretch { frames, rates, timing }
@@ -164,7 +170,18 @@ const standard_rates: List<(Int, u64)> = [
 // Returns the standard rates that fit too. It takes 12 minutes of millisecond timestamps to rule
 // out everything simpler than 24000/1001, so a shorter clip's true rate is often one of these.
 pub fn Stretch.standard_alternatives(self) -> List<Timing> {
-  claim every timing in result { timing.clock().explains(@frames) }
+  claim every timing in result {
+    timing.ticks_per_second == @timing.ticks_per_second and timing.clock().explains(@frames)
+  }
+
+  // None that fits is left out.
+  claim every (frames, seconds) in standard_rates {
+    if fits(@frames, Ratio { numerator: frames, denominator: seconds }, @timing.ticks_per_second) {
+      (result + [@timing]).any(
+        timing => timing.rate.frames == frames and timing.rate.seconds == seconds
+      )
+    }
+  }
 
   standard_rates.filter_map(((frames, seconds)) => {
     rate = Rate { frames, seconds }
