@@ -1,3 +1,7 @@
+must only panic explicitly
+must terminate
+must be proved
+
 import cli
 import io
 import ./frames { TicksPerSecond, Time }
@@ -18,6 +22,13 @@ Options is cli.Cli {
 }
 
 fn main() -> u8 {
+  // The report is printed at most once, and nothing else is but the help.
+  claim report.write.calls.size <= 1
+  claim never uses Stdout except [report.write, cli.read, cli.report]
+
+  // Once it has its options, it only exits with 0 if the whole report was written.
+  claim if result == 0 { report.write returned _ or cli.read failed _ }
+
   options = cli.read<Options>("framerate") catch e { return cli.report(e) }
 
   // All the input is read first, so that a bad line can't leave half a report.
