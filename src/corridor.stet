@@ -265,6 +265,14 @@ pub fn Corridor.rates(self, ticks_per_second: TicksPerSecond) -> Range {
 
   longest = @upper.slope()
   shortest = @lower.slope()  // This is upside down.
+
+  // The two limits never meet, so the range isn't empty.
+  prove -shortest.rise * longest.run < longest.rise * shortest.run
+  proof mul_monotonic(
+    -shortest.rise * longest.run + 1,
+    longest.rise * shortest.run,
+    ticks_per_second,
+  )
   Range {
     low: Fraction(ticks_per_second * longest.run, longest.rise),
     high: if shortest.rise < 0 {

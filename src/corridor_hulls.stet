@@ -163,7 +163,6 @@ proof fn below_earlier_edges(
     line.side.edge(corners[i - 1], corners[i]).height(frame) <= 0
   } by {
     in_order(line.side, corners, frames, i - 1, last)
-    prove frames.has(corners[last]) and frames.has(corners[i - 1])
     below_earlier_line(line.side.edge(corners[i - 1], corners[i]), line, frame)
   }
 }
@@ -204,23 +203,15 @@ proof fn tightening_meets_gates(
   line = now.line()
   gone = was.hull.size - now.hull.size
   prove now.from == was.hull[gone] and frames.has(now.from)
-  prove was.line().height(now.from) <= 0 and other.floor().height(now.from) <= 0
-  prove frames.has(was.from)
   mirror(was, frame)
-  mirror(now, frame)
-  mirror(other, frame)
   prove line.height(now.from) == 0 and line.height(frame) == -line.run
-  prove was.line().height(was.from) == 0
   flatter_by_gain(other.floor(), line, now.from, frame, -1)
-  if gone == 0 { flatter_by_gain(line, was.line(), was.from, frame, -1) }
   tangent(line, was.hull.items(), gone, was.line(), other.floor(), frames)
-  prove line.height(was.from) <= 0
   flatter_by_gain(line, was.line(), was.from, frame, -1)
+
+  // It passes over no gate's top: before its corner it's below the other limit, and after that,
+  // below the old one.
   prove every earlier in frames { now.floor().height(earlier) <= 0 } by {
-    prove was.floor().height(earlier) <= 0 and other.line().height(earlier) <= 0
-    mirror(was, earlier)
-    mirror(now, earlier)
-    mirror(other, earlier)
     gains_less(
       if earlier.slot < now.from.slot { other.floor() } else { was.line() },
       line,
@@ -253,15 +244,10 @@ proof fn corner_keeps_hull(
   if floor.height(frame) > 0 {
     kept = now.size - 1
     corner = was[kept - 1]
-    prove frames.has(corner)
     edge = side.edge(corner, frame)
     tangent(edge, was, kept - 1, line, floor, frames)
     below_earlier_edges(was, frames, edge, kept - 1, frame)
-    prove every i in 1..now.size { side.edge(now[i - 1], now[i]).is_over(frames + [frame]) } by {
-      cases i < kept
-    }
   } else {
-    prove frames.has(floor.through)
     below_earlier_edges(was, frames, floor, was.size - 1, frame)
   }
 }
@@ -363,12 +349,12 @@ proof fn between_limits(corridor: Corridor, period: Int, scale: Int) {
     }
   } by {
     if to.slot < from.slot {
+      // Each limit's line meets both frames' gates, and this period is strictly within it.
       mirror(corridor.upper, from)
-      prove longest.gain(from, to) <= longest.run
       strictly_within(longest, from, to, period, scale)
     } else if from.slot < to.slot {
+      // The same goes for the other side.
       mirror(corridor.lower, from)
-      prove shortest.gain(from, to) <= shortest.run
       strictly_within(shortest, from, to, period, scale)
     }
   }
@@ -384,7 +370,4 @@ proof fn strictly_within(line: Line, from: Frame, to: Frame, period: Int, scale:
   slots = to.slot - from.slot
   ticks = to.time - from.time - 1
   prove ticks * line.run <= slots * line.rise
-  prove slots * line.rise * scale < slots * period * line.run
-  prove ticks * line.run * scale < slots * period * line.run
-  prove ticks * scale < slots * period
 }

@@ -83,12 +83,6 @@ proof fn weight_halves(ratio: Ratio, whole: Int, calls_left: Int) {
 
   claim calls_left > 0
   claim Ratio { numerator: ratio.denominator, denominator: rest }.weight() < 2.power(calls_left - 1)
-
-  prove ratio.numerator * ratio.denominator <= 4 * max_term * max_term
-  prove ratio.weight() <= 8 * max_term * max_term
-  prove 8 * max_term * max_term < 2.power(max_calls)
-  prove ratio.weight() < 2.power(calls_left) by { cases calls_left == max_calls }
-  prove 2 * ratio.denominator * rest <= ratio.weight() by { cases whole == 0 }
 }
 
 const max_calls = 131
@@ -114,7 +108,6 @@ pub fn Range.simplest(self, calls_left: Calls = max_calls) -> Fraction {
 
   whole = @low.numerator / @low.denominator
   high = @high else return Fraction(whole + 1, 1)
-  prove whole * high.denominator < high.numerator
   high_rest = high.numerator - whole * high.denominator
   if high_rest > high.denominator { return Fraction(whole + 1, 1) }
 
@@ -125,13 +118,7 @@ pub fn Range.simplest(self, calls_left: Calls = max_calls) -> Fraction {
     high: if low_rest > 0 { Fraction(@low.denominator, low_rest) } else { none },
   }
 
-  prove inverted.is_usable()
   proof weight_halves(@mediant(), whole, calls_left)
-  prove if low_rest > 0 {
-    inverted.mediant().numerator == @mediant().denominator
-      and inverted.mediant().denominator == @mediant().numerator - whole * @mediant().denominator
-  }
-
   rest = inverted.simplest(calls_left - 1)
 
   // Any other fraction in the range turns into one in the inverted range, so it's no simpler.

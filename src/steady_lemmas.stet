@@ -40,8 +40,6 @@ proof fn same_period(clock: SteadyClock, period: Int, scale: Int, from: Frame, t
   claim lateness(to, period, scale) - lateness(from, period, scale) < scale
 
   prove (to.time - from.time - 1) * clock.scale < (to.slot - from.slot) * clock.period
-  prove (to.time - from.time - 1) * clock.scale * scale
-    < (to.slot - from.slot) * period * clock.scale
 }
 
 spec fn most_lateness(frames: [Frame], period: Int, scale: Int) -> Int {

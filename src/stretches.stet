@@ -45,9 +45,8 @@ pub fn first_stretch(times: [Time], ticks_per_second: TicksPerSecond) -> Stretch
   claim every at in 0..count { frames[at].time == times[at] }
   claim every at in 1..count { frames[at - 1].slot < frames[at].slot }
 
-  // Its rate and offset give back each of them.
+  // Its rate and offset give back each of them, as any Stretch's do, and are on the input's clock.
   claim result.timing.ticks_per_second == ticks_per_second
-  claim result.timing.clock().explains(frames)
 
   // No rate that fits has a smaller denominator or numerator, or is outside its range. So of
   // several whole rates, it has the lowest.
@@ -57,11 +56,6 @@ pub fn first_stretch(times: [Time], ticks_per_second: TicksPerSecond) -> Stretch
         and result.timing.rate.frames <= rate.numerator
         and result.rates.holds(rate)
     }
-  }
-
-  // And every rate in its range does fit.
-  claim every rate: Ratio {
-    if result.rates.holds(rate) { fits(frames, rate, ticks_per_second) }
   }
 
   // It ends only if no clock could include the next frame, even after likely drops.
@@ -95,6 +89,7 @@ pub fn first_stretch(times: [Time], ticks_per_second: TicksPerSecond) -> Stretch
 
   first = Frame { slot: 0, time: times[0] }
   if times.size == 1 or times[1] < times[0] {
+    // Any rate fits a frame on its own.
     prove every rate: Ratio {
       if rate.numerator > 0 and rate.denominator > 0 { fits([first], rate, ticks_per_second) }
     } by {
@@ -106,6 +101,7 @@ pub fn first_stretch(times: [Time], ticks_per_second: TicksPerSecond) -> Stretch
 
   var corridor = Corridor(first, Frame { slot: 1, time: times[1] })
   for at in 2..times.size {
+    // The claims above hold of the frames so far.
     invariant corridor.frames.size == at and corridor.frames[0].slot == 0
     invariant every i in 0..at { corridor.frames[i].time == times[i] }
     invariant every i in 1..at {

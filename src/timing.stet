@@ -79,6 +79,8 @@ pub fn fit(frames: [Frame], ticks_per_second: TicksPerSecond, rate: Rate) -> Tim
   // exactly on a tick, as it is in a clip that was cut from a recording that began at 0.
   tick = rate.frames
   grain = tick.gcd(ticks_per_second)
+
+  // If the rate fits, the earliest and latest frames are less than a tick apart.
   prove most - least
     == (latest.time - earliest.time) * tick
       - (latest.slot - earliest.slot) * rate.seconds * ticks_per_second
@@ -118,6 +120,12 @@ pub fn Timing.retime(self, frame: Frame, new_ticks_per_second: TicksPerSecond) -
   // Rounding the error down first can't change the answer, as all that's added to it is whole.
   correction = (-@error(frame) * (2 * new_ticks_per_second)).floor_div(@rate.frames)
   scaled = i128(frame.time) * (2 * new_ticks_per_second) + correction
+
+  // So `scaled` is twice the exact time in new ticks, times `ticks_per_second`, rounded down.
+  spec exact = (@clock().start + frame.slot * @clock().period) * new_ticks_per_second
+  prove exact == (frame.time * @rate.frames - @error(frame)) * new_ticks_per_second
+  prove scaled * @rate.frames <= 2 * exact < (scaled + 1) * @rate.frames
+  proof rounding_down_first(exact, @rate.frames, @ticks_per_second, scaled)
   (scaled + @ticks_per_second).floor_div(2 * @ticks_per_second)
 }
 
@@ -129,4 +137,16 @@ proof fn gap_is_whole_grains(ticks: Int, tick: Int, seconds: Int, second: Int, g
   claim if gap < tick { gap <= tick - grain }
 
   prove tick - gap == grain * ((1 - ticks) * (tick / grain) + seconds * (second / grain))
+}
+
+// Rounding down to halves, and then to the nearest, is the same as rounding once.
+proof fn rounding_down_first(exact: Int, parts: Int, second: Int, scaled: Int) {
+  require parts > 0, second > 0, scaled * parts <= 2 * exact < (scaled + 1) * parts
+
+  spec rounded = (scaled + second).floor_div(2 * second)
+  claim rounds_to(exact, parts * second, rounded)
+  claim rounded == (2 * exact + parts * second).floor_div(2 * parts * second)
+
+  mul_monotonic(2 * rounded * second - second, scaled, parts)
+  mul_monotonic(scaled + 1, 2 * rounded * second + second, parts)
 }
