@@ -39,7 +39,7 @@ are skipped.
 | `-s`, `--show NAME` | `stretches` leaves out the new times, and `times` prints only those, one for each input frame | `all` |
 
 It exits with 1 for bad timestamps, 2 for a bad option or a file that it can't read, and 3 if the
-report couldn't be written.
+report couldn't be written. If its reader stops early, as `head` does, it exits quietly with 141.
 
 ## Reading the report
 The frame that's n periods into a stretch, counting dropped ones, is at `offset + n * ticks / rate`.
@@ -68,28 +68,50 @@ frames, or 116 hours of film, take under a second and 240 MB. 500 million take a
 
 ## What's proved
 For each stretch, and against every steady clock with a fractional rate and offset:
-- It ends only if no steady clock could include the next frame, either directly or after as many
-  drops as are judged likely. That judgment is only tested.
-- No gap in it could have fewer dropped frames, given the frames before it. A clip that kept one
-  steady clock is never split, or said to have dropped a frame.
-- No rate that fits it, with those drops, has a smaller denominator or is outside its possible rates.
-- A new time is the frame's exact time at that rate and offset, rounded once to the new clock.
+- Its rate and offset give back every one of its timestamps.
+- It ends only if no steady clock could include the next frame, either directly or after any number
+  of drops that NOTES.md calls likely.
+- Frames are only called dropped where that rule says that it's likely, and they're fewer than the
+  frames that are there. No gap could have fewer, given the frames before it. A clip that kept one
+  steady clock, and lost nothing, is never split or said to have dropped a frame.
+- With those drops, its possible rates are exactly the ones that fit. None has a smaller denominator
+  than the chosen one, which is the lowest if several are whole.
+- Each standard rate in the program's table is chosen or offered if it fits, and an offered one's
+  offset gives back every timestamp.
 
-**Checked on every run:** each reported rate and offset gives back every timestamp in its stretch. The
-check is proved right, and the program would stop with a panic if the chosen rate failed it.
+For the report, down to the bytes that are printed:
+- Every frame is in exactly one stretch, in order. The headings and the lines about drops say so,
+  with the right numbers.
+- Unless the times are left out, each frame gets exactly one new time. That's its exact time at its
+  stretch's rate and offset, rounded once to the new clock.
+- A line of input adds the number that's on it, or is blank or a comment, or is refused. It's only
+  refused if it isn't a time within the limits, or is a frame too many.
+- Given valid options, the program only exits with 0 if it wrote the whole report.
 
-**Only tested:** that this check never fails and nothing overflows; that every rate in the range does
-fit; reading the input; stepping from one stretch to the next; and printing the report. The tests
-compare the search with a plain one that tries every pair of frames, and test/exact.py checks the
-printed report with Python's fractions.
+Within the limits above, parsing a line, finding the stretches and writing the report can't overflow,
+panic or loop forever. That leaves out running out of memory, the count of input lines, which would
+overflow after 2^63 of them, and the library code that reads the options and the input.
+
+**Only tested:**
+- How a rate, an offset and the possible rates are worded, in the lines `rate`, `offset`,
+  `possible rates` and `also fits`. The proofs stop at the exact fractions behind them.
+- Which offset is chosen, of those that fit, and that the table has the right standard rates.
+- That main passes on its options and each line of the input, and its messages and other exit codes.
+- Speed and memory.
+
+test/model.py works out whole reports with Python's fractions and compares them byte for byte, and
+test/exact.py checks the rules on the printed numbers. Other tests compare the search with a plain one
+that tries every pair of frames. slow/largest_clip.sh runs 500 million frames, and is run by hand.
 
 ## The code
 | In src/ | |
 |-|-|
 | stretches.stet | Finds one stretch, and states the main claims |
 | corridor.stet | Narrows the possible rates with two convex hulls, in constant time for each frame on average |
+| corridor_hulls.stet, corridor_lemmas.stet | Prove that it keeps no rate that doesn't fit, and loses none that does |
 | fraction.stet | Finds the simplest fraction in a range |
 | timing.stet | Finds a rate's offset, and the new times |
-| drops.stet | Judges which gaps are likely to be drops |
-| frames.stet, steady.stet | The limits, and what the claims mean by a steady clock |
+| drops.stet | Judges which gaps are likely to be drops, and states that rule for the claims |
+| frames.stet, steady.stet, steady_lemmas.stet | The limits, and what the claims mean by a steady clock |
 | timestamps.stet, report.stet, main.stet | The input, the output and the command line |
+| report_layout.stet | What the claims say that a report is made of |
