@@ -29,6 +29,11 @@ fn main() -> u8 {
   // Once it has its options, it only exits with 0 if the whole report was written.
   claim if result == 0 { report.write returned _ or cli.read failed _ }
 
+  // There's no report on a clip that couldn't be read to its end, or that had a bad line.
+  claim before report.write(_, _) {
+    io.Reader.each_line returned _ and timestamps.read_line never failed
+  }
+
   options = cli.read<Options>("framerate") catch e { return cli.report(e) }
 
   // All the input is read first, so that a bad line can't leave half a report.
