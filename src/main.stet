@@ -39,6 +39,10 @@ fn main() -> u8 {
   // All the input is read first, so that a bad line can't leave half a report.
   var times = List<Time>(), line_number = 0
   io.reader_or_stdin(options.file?.path()).each_line(line => {
+    // Each line is parsed once, as it is, and a clip may be as long as README.md says.
+    claim timestamps.read_line.calls.size == 1
+    claim timestamps.read_line(_, line, 500_000_000) called
+
     line_number += 1
     timestamps.read_line(edit times, line)
   }) catch e {

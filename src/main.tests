@@ -26,6 +26,15 @@ test "it reads a file or standard input" with scenarios {
   })
 }
 
+test "a long line is read whole" with scenarios {
+  with_tool(() => {
+    padding = " ".repeat(100_000)
+    expect run_command("", input: "#{padding}7\n0\n{padding}40\n80{padding}\n")
+      == CommandResult { stdout: clip_report }
+    expect run_command("", input: "0\n40{padding}80\n").exit_code == 1
+  })
+}
+
 test "it prints either part of the report alone" with scenarios {
   with_tool(() => {
     expect run_command("clip --show times --new-ticks 600")
