@@ -26,12 +26,20 @@ fn main() -> u8 {
   claim report.write.calls.size <= 1
   claim never uses Stdout except [report.write, cli.read, cli.report]
 
-  // Once it has its options, it only exits with 0 if the whole report was written.
+  // Once it has its options, it exits with 0 just when the whole report was written.
   claim if result == 0 { report.write returned _ or cli.read failed _ }
+  claim if report.write returned _ { result == 0 }
 
   // There's no report on a clip that couldn't be read to its end, or that had a bad line.
   claim before report.write(_, _) {
     io.Reader.each_line returned _ and timestamps.read_line never failed
+  }
+
+  // The report uses the options that were given, each in its own place.
+  claim before report.write(_, used) {
+    any cli.read<Options>(_) returned given {
+      used.ticks == given.ticks and used.new_ticks == given.new_ticks and used.show == given.show
+    }
   }
 
   options = cli.read<Options>("framerate") catch e { return cli.report(e) }
