@@ -57,6 +57,11 @@ timestamps. `possible rates` is rounded outward.
       offset: 0 ticks
       possible rates: 23.976022 to 23.976026 fps
 
+Times whose halves went to the even tick, as with Python's `round`, don't count as steady. At a rate
+such as 24000/1001 they come out as many short stretches, with rates that are slightly off. So can
+times that were worked out in floating point, which pushes halves either way. If you make the
+timestamps yourself, use exact arithmetic, and round halves up or everything down.
+
 A drop needs a clock to be measured against. One that comes straight after a stretch's first frame
 shows as a stretch of two slow frames, and if a tick is about as long as a frame, a slightly slower
 rate may explain the gap. NOTES.md says which gaps count as drops.
@@ -67,7 +72,8 @@ frames. That keeps every product within 128 bits, and nothing uses floating poin
 frames, or 116 hours of film, take under a second and 240 MB. 500 million take a minute and 12 GB.
 
 ## What's proved
-For each stretch, and against every steady clock with a fractional rate and offset:
+For each stretch, and against every steady clock with a fractional rate and offset whose times are
+rounded to the nearest tick, with halves going up:
 - Its rate and offset give back every one of its timestamps.
 - It ends only if no steady clock could include the next frame, either directly or after any number
   of drops that NOTES.md calls likely.
@@ -86,17 +92,21 @@ For the report, down to the bytes that are printed:
   stretch's rate and offset, rounded once to the new clock.
 - A line of input adds the number that's on it, or is blank or a comment, or is refused. It's only
   refused if it isn't a time within the limits, or is a frame too many.
-- Given valid options, the program only exits with 0 if it wrote the whole report.
+- Every line that's read is parsed in that way. There's no report if one was refused, or if the input
+  couldn't be read to its end.
+- The report uses the options that were given. If they're valid, the program exits with 0 just when
+  it wrote the whole report.
 
 Within the limits above, parsing a line, finding the stretches and writing the report can't overflow,
 panic or loop forever. That leaves out running out of memory, the count of input lines, which would
 overflow after 2^63 of them, and the library code that reads the options and the input.
 
 **Only tested:**
-- How a rate, an offset and the possible rates are worded, in the lines `rate`, `offset`,
-  `possible rates` and `also fits`. The proofs stop at the exact fractions behind them.
+- The lines `rate`, `offset`, `possible rates` and `also fits`: that they're there, and show the right
+  numbers. The proofs stop at the exact fractions behind them.
 - Which offset is chosen, of those that fit, and that the table has the right standard rates.
-- That main passes on its options and each line of the input, and its messages and other exit codes.
+- That main reads the file that was named, and reports on the times that it parsed whenever there are
+  some. Also its messages and other exit codes.
 - Speed and memory.
 
 test/model.py works out whole reports with Python's fractions and compares them byte for byte, and

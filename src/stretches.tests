@@ -53,6 +53,23 @@ expect outline([0, 40, 80, 240, 280]) == "5 at 25/1 less 3"
 expect outline([0, 40, 80, 280, 320]) == "3 at 25/1, 2 at 25/1"
 expect outline([0, 20, 40, 60, 100, 140, 180]) == "4 at 50/1, 3 at 25/1"
 
+// Times that were always rounded down, or always up, keep one clock too.
+test "film that was rounded down or up is one stretch" {
+  extra = each(0, 23)
+  times = List<Time>.filled_by(18_000, n => (n * 1001 + extra) / 24)
+  expect outline(times) == "18000 at 24000/1001"
+}
+
+// The open questions in NOTES.md give these examples, so they change with its answers.
+test "film whose halves went to the even tick is split" {
+  times = List<Time>.filled_by(18_000, n => n.mul_div(1001, 24, :half_even) else never)
+  expect split(times, 1000).size == 375
+}
+
+expect outline([0, 1, 2, 3, 5, 6, 7], 25) == "7 at 19/1"
+expect outline([0, 67, 100, 167, 200, 267]) == "2 at 15/1, 2 at 15/1, 2 at 15/1"
+expect outline([67, 100, 167, 200, 267]) == "5 at 30/1 less 2"
+
 test "the old pace has to come back within 8 steps" {
   before = recording(50, 1, 1000, 0, 21)
   expect outline(before + recording(25, 1, 1000, 11, 19) + [740]) == "30 at 50/1 less 8"
