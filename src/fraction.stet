@@ -3,8 +3,9 @@ must not panic
 
 pub data Fraction { numerator: i128, denominator: i128 } where denominator > 0
 
-// The fractions that are above `low` and below `high`, or just above `low` if there's no `high`.
-pub data Range { low: Fraction, high: Fraction? } where low.numerator >= 0
+// The fractions that are above `low` and below `high`, or just above `low` if there's no `high`. A
+// closed range has its ends too.
+pub data Range { low: Fraction, high: Fraction?, is_closed: Bool = false } where low.numerator >= 0
 
 pub fn Fraction.new(numerator: i128, denominator: i128) -> Fraction {
   require denominator > 0
@@ -19,11 +20,16 @@ pub spec fn Fraction.is_small(self) -> Bool {
   0 <= @numerator <= max_term and @denominator <= max_term
 }
 
+// Whether two numbers are in order, where a closed range lets them be equal.
+spec fn Range.orders(self, less: Int, more: Int) -> Bool {
+  if @is_closed { less <= more } else { less < more }
+}
+
 // Whether it has some fractions, and its ends are small enough to compare.
 pub spec fn Range.is_usable(self) -> Bool {
   if @high is some(high)
       and not (high.is_small()
-        and @low.numerator * high.denominator < high.numerator * @low.denominator) {
+        and @orders(@low.numerator * high.denominator, high.numerator * @low.denominator)) {
     return false
   }
 
@@ -40,6 +46,11 @@ pub fn Range.has(self, fraction: Fraction) -> Bool {
   proved require @is_usable(), fraction.is_small()
   claim result == @holds(fraction.ratio())
 
+  if @is_closed {
+    if @high is some(high) and high.is_below(fraction) { return false }
+    return not fraction.is_below(@low)
+  }
+
   if @high is some(high) and not fraction.is_below(high) { return false }
   @low.is_below(fraction)
 }
@@ -53,11 +64,12 @@ pub spec fn Fraction.ratio(self) -> Ratio {
 
 pub spec fn Range.holds(self, ratio: Ratio) -> Bool {
   if @high is some(high)
-      and ratio.numerator * high.denominator >= high.numerator * ratio.denominator {
+      and not @orders(ratio.numerator * high.denominator, high.numerator * ratio.denominator) {
     return false
   }
 
-  ratio.denominator > 0 and @low.numerator * ratio.denominator < ratio.numerator * @low.denominator
+  ratio.denominator > 0
+    and @orders(@low.numerator * ratio.denominator, ratio.numerator * @low.denominator)
 }
 
 // A fraction in the range that's made by adding its ends' numerators, and their denominators.
@@ -107,15 +119,20 @@ pub fn Range.simplest(self, calls_left: Calls = max_calls) -> Fraction {
   }
 
   whole = @low.numerator / @low.denominator
+  low_rest = @low.numerator - whole * @low.denominator
+  if @is_closed and low_rest == 0 { return Fraction(whole, 1) }
+
   high = @high else return Fraction(whole + 1, 1)
   high_rest = high.numerator - whole * high.denominator
-  if high_rest > high.denominator { return Fraction(whole + 1, 1) }
+  if high_rest > high.denominator or (@is_closed and high_rest == high.denominator) {
+    return Fraction(whole + 1, 1)
+  }
 
   // The range has no whole number. Take away the whole part, and turn the rest upside down.
-  low_rest = @low.numerator - whole * @low.denominator
   inverted = Range {
     low: Fraction(high.denominator, high_rest),
     high: if low_rest > 0 { Fraction(@low.denominator, low_rest) } else { none },
+    is_closed: @is_closed,
   }
 
   proof weight_halves(@mediant(), whole, calls_left)
