@@ -191,8 +191,10 @@ fn rate_text(rate: Rate) -> Text {
 fn offset_text(timing: Timing) -> Text {
   if timing.shift == 0 { return "{timing.first_time} ticks" }
   sign = if timing.shift < 0 { "-" } else { "+" }
-  common = timing.shift.gcd(timing.rate.frames)
-  "{timing.first_time} {sign} {timing.shift.abs() / common}/{timing.rate.frames / common} ticks"
+  shift = u64(timing.shift.abs())
+  tick = 2 * u64(timing.rate.frames)
+  common = shift.gcd(tick)
+  "{timing.first_time} {sign} {shift / common}/{tick / common} ticks"
 }
 
 // The ends are rounded outward, so that no possible rate is left out.

@@ -133,8 +133,8 @@ test "stretches agree with the plain version" (seed: u64, coarse: Bool) {
     (count, seconds) = plain.simplest_rate(frames, ticks_per_second)
     expect timing.rate == Rate { frames: count, seconds: u64(seconds) }
     for frame in frames {
-      parts = timing.first_time * count + timing.shift + frame.slot * ticks_per_second * seconds
-      expect (2 * parts + count).floor_div(2 * count) == frame.time
+      parts = timing.first_time * count + frame.slot * ticks_per_second * seconds
+      expect (2 * parts + timing.shift + count).floor_div(2 * count) == frame.time
     }
 
     for at in 1..frames.size {

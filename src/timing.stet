@@ -26,24 +26,32 @@ pub spec fn Rate.ratio(self) -> Ratio { Ratio { numerator: @frames, denominator:
 
 // The frame in slot n is at exactly
 //
-//     first_time + (shift + n * ticks_per_second * rate.seconds) / rate.frames
+//     first_time + (shift / 2 + n * ticks_per_second * rate.seconds) / rate.frames
 //
 // ticks. To stay with whole numbers, this file counts in parts, of which a tick has `rate.frames`.
+// `shift` is in half parts, so that it can be exactly half a tick at any rate.
 pub data Timing { ticks_per_second: TicksPerSecond, rate: Rate, first_time: Time, shift: Shift }
 type Shift = Int where -max_rate_frames <= it <= max_rate_frames
 
 pub spec fn Timing.clock(self) -> SteadyClock {
   SteadyClock {
-    start: @first_time * @rate.frames + @shift,
-    period: @ticks_per_second * @rate.seconds,
-    scale: @rate.frames,
+    start: 2 * @first_time * @rate.frames + @shift,
+    period: 2 * @ticks_per_second * @rate.seconds,
+    scale: 2 * @rate.frames,
   }
 }
 
-// How many parts a frame's timestamp is later than its exact time.
-fn Timing.error(self, frame: Frame) -> i128 {
+// How many parts a frame's timestamp is later than its exact time would be with no shift.
+fn Timing.drift(self, frame: Frame) -> i128 {
   stamped = i128(frame.time - @first_time) * @rate.frames
-  stamped - i128(frame.slot * @ticks_per_second) * @rate.seconds - @shift
+  stamped - i128(frame.slot * @ticks_per_second) * @rate.seconds
+}
+
+// How many half parts a frame's timestamp is later than its exact time.
+fn Timing.error(self, frame: Frame) -> i128 {
+  proved require @clock().stamps(frame.slot, frame.time)
+
+  2 * @drift(frame) - @shift
 }
 
 // Finds an offset with which the rate gives back every frame's timestamp, if there is one.
@@ -64,18 +72,18 @@ pub fn fit(frames: [Frame], ticks_per_second: TicksPerSecond, rate: Rate) -> Tim
   spec var earliest = frames[0]
   spec var latest = frames[0]
   for at, frame in frames {
-    invariant every i in 0..at { least <= unshifted.error(frames[i]) <= most }
-    invariant frames.has(earliest) and least == unshifted.error(earliest)
-    invariant frames.has(latest) and most == unshifted.error(latest)
+    invariant every i in 0..at { least <= unshifted.drift(frames[i]) <= most }
+    invariant frames.has(earliest) and least == unshifted.drift(earliest)
+    invariant frames.has(latest) and most == unshifted.drift(latest)
 
-    error = unshifted.error(frame)
-    spec earliest = if error < least { frame } else { earliest }
-    spec latest = if error > most { frame } else { latest }
-    least = min(least, error)
-    most = max(most, error)
+    drift = unshifted.drift(frame)
+    spec earliest = if drift < least { frame } else { earliest }
+    spec latest = if drift > most { frame } else { latest }
+    least = min(least, drift)
+    most = max(most, drift)
   }
 
-  // The errors are all multiples of `grain`. A shift that's one too puts some frame of the clock
+  // The drifts are all multiples of `grain`. A shift that's one too puts some frame of the clock
   // exactly on a tick, as it is in a clip that was cut from a recording that began at 0.
   tick = rate.frames
   grain = tick.gcd(ticks_per_second)
@@ -94,7 +102,7 @@ pub fn fit(frames: [Frame], ticks_per_second: TicksPerSecond, rate: Rate) -> Tim
   if most > least + tick - grain { return none }
   half = tick / grain / 2 * grain
   shift = max(most - half, min(0, least + tick - grain - half))
-  Timing { ..unshifted, shift: Int(shift) }
+  Timing { ..unshifted, shift: Int(2 * shift) }
 }
 
 // A slot's exact time on a clock with other ticks, plus a half, rounded down.
@@ -118,14 +126,14 @@ pub fn Timing.retime(self, frame: Frame, new_ticks_per_second: TicksPerSecond) -
 
   // The exact time in parts is too large to scale, so the timestamp and its error are scaled apart.
   // Rounding the error down first can't change the answer, as all that's added to it is whole.
-  correction = (-@error(frame) * (2 * new_ticks_per_second)).floor_div(@rate.frames)
+  correction = (-@error(frame) * new_ticks_per_second).floor_div(@rate.frames)
   scaled = i128(frame.time) * (2 * new_ticks_per_second) + correction
 
   // So `scaled` is twice the exact time in new ticks, times `ticks_per_second`, rounded down.
   spec exact = (@clock().start + frame.slot * @clock().period) * new_ticks_per_second
-  prove exact == (frame.time * @rate.frames - @error(frame)) * new_ticks_per_second
-  prove scaled * @rate.frames <= 2 * exact < (scaled + 1) * @rate.frames
-  proof rounding_down_first(exact, @rate.frames, @ticks_per_second, scaled)
+  prove exact == (2 * frame.time * @rate.frames - @error(frame)) * new_ticks_per_second
+  prove scaled * @rate.frames <= exact < (scaled + 1) * @rate.frames
+  proof rounding_down_first(exact, 2 * @rate.frames, @ticks_per_second, scaled)
   (scaled + @ticks_per_second).floor_div(2 * @ticks_per_second)
 }
 

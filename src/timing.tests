@@ -9,13 +9,13 @@ expect shift_for(film(0, 100), Rate { frames: 24, seconds: 1 }) is none
 expect shift_for([7], film_rate) == 0
 
 // Frame 1 is at 41 17/24 ms, which is 7/24 before its timestamp.
-expect shift_for(film(1, 100), film_rate) == -7000
+expect shift_for(film(1, 100), film_rate) == -14_000
 
 // Frame 12 is at 500 1/2 ms, which was rounded up.
-expect shift_for(film(12, 100), film_rate) == -12000
+expect shift_for(film(12, 100), film_rate) == -24_000
 
 // These were rounded down from 0, 33 1/3, 66 2/3 and 100.
-expect shift_for([0, 33, 66, 100], Rate { frames: 30, seconds: 1 }) == -10
+expect shift_for([0, 33, 66, 100], Rate { frames: 30, seconds: 1 }) == -20
 
 type Few = Int where 1 <= it <= 12
 
@@ -40,7 +40,7 @@ test "an offset is found whenever a search finds one, and is right" (
     })
 
     match fit(in_a_row(times), ticks_per_second, rate) {
-      some(timing) => expect fits.has(4 * timing.shift) and (timing.shift == 0) == fits.has(0)
+      some(timing) => expect fits.has(2 * timing.shift) and (timing.shift == 0) == fits.has(0)
       none => expect fits.is_empty()
     }
   }
