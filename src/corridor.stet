@@ -6,12 +6,15 @@
 // the convex hull of the earlier ones, and each corner is added and removed once. So a frame takes
 // constant time on average (O'Rourke, "An on-line algorithm for fitting straight lines between data
 // ranges", 1981).
+//
+// A line may touch the bottom of a gate. It may only touch the top if halves go either way, and
+// then the limits themselves fit, and can close in on a single line.
 must not panic
 
 part corridor_hulls, corridor_lemmas
 
 import ./fraction { Fraction, Range, Ratio }
-import ./frames { Frame, Slot, TicksPerSecond, Time, max_frames, max_time }
+import ./frames { Frame, Halves, Slot, TicksPerSecond, Time, max_frames, max_time }
 import ./timing { is_rate_sized }
 import ./steady { SteadyClock, fits, fitting_is_keeping_period, keeps_period, lateness }
 
@@ -38,7 +41,7 @@ fn Side.slope(self, from: Frame, to: Frame) -> Slope {
   Slope { rise: @rise(from, to), run: to.slot - from.slot }
 }
 
-// The slope from the bottom of one frame's gate to the top of a later one's. No clock is as steep.
+// The slope from the bottom of one frame's gate to the top of a later one's. No clock is steeper.
 fn Side.steepest(self, from: Frame, to: Frame) -> Slope {
   proved require from.slot < to.slot
 
@@ -70,11 +73,14 @@ spec fn Limit.is_before(self, frame: Frame) -> Bool {
 }
 
 // Whether even the steepest line passes below a later frame's gate.
-fn Limit.excludes(self, frame: Frame) -> Bool {
+fn Limit.excludes(self, frame: Frame, halves: Halves) -> Bool {
   proved require @from.slot < @to.slot < frame.slot
 
   needed = Slope { rise: @side.rise(@to, frame) - 1, run: frame.slot - @to.slot }
-  not needed.is_below(@slope())
+  match halves {
+    :up => not needed.is_below(@slope())
+    :either => @slope().is_below(needed)
+  }
 }
 
 // Lowers the limit if its line passes above a later frame's gate, and returns whether it did.
@@ -143,7 +149,12 @@ fn Limit.add_corner(edit self, frame: Frame) {
 }
 
 // Two or more frames that some steady clock could have stamped.
-pub type Corridor { pub readonly frames: List<Frame>, upper: Limit, lower: Limit }
+pub type Corridor {
+  pub readonly frames: List<Frame>,
+  pub readonly halves: Halves,
+  upper: Limit,
+  lower: Limit,
+}
   claim @frames.size >= 2
   claim every frame in @frames { frame.slot <= @frames[@frames.size - 1].slot }
   claim every earlier in @frames {
@@ -156,13 +167,16 @@ pub type Corridor { pub readonly frames: List<Frame>, upper: Limit, lower: Limit
   claim @lower.side == :lower and @lower.is_drawn_from(@frames)
   // And no other pair of frames is tighter, which is why every rate between them fits.
   claim @upper.is_exact(@lower, @frames) and @lower.is_exact(@upper, @frames)
+  // Some period is between them.
+  claim @upper.leaves_room(@lower, @halves)
 
-pub fn Corridor.new(from: Frame, to: Frame) -> Corridor {
+pub fn Corridor.new(from: Frame, to: Frame, halves: Halves) -> Corridor {
   require from.slot < to.slot, from.time <= to.time
-  claim result.frames == [from, to]
+  claim result.frames == [from, to] and result.halves == halves
 
   Corridor {
     frames: [from, to],
+    halves,
     upper: Limit { side: :upper, from, to, hull: Deque.of([from, to]) },
     lower: Limit { side: :lower, from, to, hull: Deque.of([from, to]) },
   }
@@ -176,17 +190,20 @@ pub fn Corridor.into_frames(take self) -> List<Frame> { take @frames }
 pub fn Corridor.admits(self, frame: Frame) -> Bool {
   require frame.slot > @last().slot
   claim if result {
-    @upper.line().height(frame) < 0 and @lower.line().height(frame) < 0
+    @halves.is_within(@upper.line().height(frame), 0)
+      and @halves.is_within(@lower.line().height(frame), 0)
   }
 
   claim every clock: SteadyClock {
-    if clock.explains(@frames) and clock.stamps(frame.slot, frame.time) { result }
+    if clock.explains(@frames, @halves) and clock.stamps(frame.slot, frame.time, @halves) { result }
   } by {
-    never_excluded(clock, @upper, frame.slot, frame.time)
-    never_excluded(clock, @lower, frame.slot, frame.time)
+    never_excluded(clock, @upper, frame.slot, frame.time, @halves)
+    never_excluded(clock, @lower, frame.slot, frame.time, @halves)
   }
 
-  frame.time >= @last().time and not @upper.excludes(frame) and not @lower.excludes(frame)
+  frame.time >= @last().time
+    and not @upper.excludes(frame, @halves)
+    and not @lower.excludes(frame, @halves)
 }
 
 // Returns the frame in the earliest slot that a steady clock allows, if that's no later than
@@ -195,7 +212,7 @@ pub fn Corridor.place(self, time: Time, latest: Slot) -> Frame? {
   claim if result is some(frame) { frame.time == time and @last().slot < frame.slot <= latest }
   claim every clock: SteadyClock {
     every slot in @last().slot + 1..=latest {
-      if clock.explains(@frames) and clock.stamps(slot, time) {
+      if clock.explains(@frames, @halves) and clock.stamps(slot, time, @halves) {
         result is some(frame) and frame.slot <= slot
       }
     }
@@ -205,21 +222,28 @@ pub fn Corridor.place(self, time: Time, latest: Slot) -> Frame? {
   // clock, then so are any more.
   longest = @upper.slope()
   needed = i128(time - @upper.to.time - 1) * longest.run
-  earliest = max(@upper.to.slot + needed.floor_div(longest.rise), @last().slot) + 1
+  too_few = match @halves {
+    :up => needed.floor_div(longest.rise)
+    :either => (needed - 1).floor_div(longest.rise)  // Just reaching the gate is enough.
+  }
+
+  earliest = max(@upper.to.slot + too_few, @last().slot) + 1
 
   // If a clock has a slot for this time, `earliest` is no later, and the lower limit allows it.
   prove every clock: SteadyClock {
     every slot in @last().slot + 1..=latest {
-      if clock.explains(@frames) and clock.stamps(slot, time) {
+      if clock.explains(@frames, @halves) and clock.stamps(slot, time, @halves) {
         earliest <= slot
           and time >= @last().time
-          and (@lower.to.time - time - 1) * (@lower.to.slot - @lower.from.slot)
-            < (@lower.from.time - @lower.to.time + 1) * (earliest - @lower.to.slot)
+          and @halves.is_within(
+            (@lower.to.time - time - 1) * (@lower.to.slot - @lower.from.slot),
+            (@lower.from.time - @lower.to.time + 1) * (earliest - @lower.to.slot),
+          )
       }
     }
   } by {
-    never_excluded(clock, @upper, slot, time)
-    fewer_slots_are_not_too_many(clock, @lower, slot, time, earliest)
+    never_excluded(clock, @upper, slot, time, @halves)
+    fewer_slots_are_not_too_many(clock, @lower, slot, time, earliest, @halves)
   }
 
   if earliest > latest { return none }
@@ -231,7 +255,7 @@ pub fn Corridor.place(self, time: Time, latest: Slot) -> Frame? {
 pub fn Corridor.add(edit self, frame: Frame) {
   require frame.slot > @last().slot
   proved require @admits(frame)
-  claim @frames == old @frames + [frame]
+  claim @frames == old @frames + [frame] and @halves == old @halves
 
   // An edge of a gate that cuts off no line now never will, so it's left out of the hull.
   top_cuts = @upper.tighten(frame)
@@ -240,7 +264,17 @@ pub fn Corridor.add(edit self, frame: Frame) {
   spec lower = @lower
   if top_cuts { @lower.add_corner(frame) }
   if bottom_cuts { @upper.add_corner(frame) }
-  proof adding_is_exact(old @upper, old @lower, upper, lower, @upper, @lower, @frames, frame)
+  proof adding_is_exact(
+    old @upper,
+    old @lower,
+    upper,
+    lower,
+    @upper,
+    @lower,
+    @frames,
+    frame,
+    @halves,
+  )
   @frames.push(frame)
 }
 
@@ -249,27 +283,29 @@ pub fn Corridor.rates(self, ticks_per_second: TicksPerSecond) -> Range {
   claim result.is_usable()
   claim is_rate_sized(result.mediant())
   claim every clock: SteadyClock, rate: Ratio {
-    if clock.explains(@frames) and clock.has_rate(rate, ticks_per_second) { result.holds(rate) }
+    if clock.explains(@frames, @halves) and clock.has_rate(rate, ticks_per_second) {
+      result.holds(rate)
+    }
   } by {
-    rate_is_within(clock, rate, ticks_per_second, @upper.from, @upper.to)
-    rate_is_within(clock, rate, ticks_per_second, @lower.from, @lower.to)
+    rate_is_within(clock, rate, ticks_per_second, @upper.from, @upper.to, @halves)
+    rate_is_within(clock, rate, ticks_per_second, @lower.from, @lower.to, @halves)
   }
 
   claim every rate: Ratio {
-    if result.holds(rate) { fits(@frames, rate, ticks_per_second) }
+    if result.holds(rate) { fits(@frames, rate, ticks_per_second, @halves) }
   } by {
     prove rate.numerator > 0
     between_limits(self, ticks_per_second * rate.denominator, rate.numerator)
-    fitting_is_keeping_period(@frames, rate, ticks_per_second)
+    fitting_is_keeping_period(@frames, rate, ticks_per_second, @halves)
   }
 
   longest = @upper.slope()
   shortest = @lower.slope()  // This is upside down.
 
-  // The two limits never meet, so the range isn't empty.
-  prove -shortest.rise * longest.run < longest.rise * shortest.run
+  // The two limits never cross, and only meet if they fit, so the range isn't empty.
+  prove @halves.is_within(-shortest.rise * longest.run, longest.rise * shortest.run)
   proof mul_monotonic(
-    -shortest.rise * longest.run + 1,
+    -shortest.rise * longest.run + if @halves == :up { 1 } else { 0 },
     longest.rise * shortest.run,
     ticks_per_second,
   )
@@ -280,5 +316,6 @@ pub fn Corridor.rates(self, ticks_per_second: TicksPerSecond) -> Range {
     } else {
       none
     },
+    is_closed: @halves == :either,
   }
 }

@@ -56,7 +56,12 @@ spec fn Limit.is_exact(self, other: Limit, frames: [Frame]) -> Bool {
     and @side.is_hull(@hull.items(), frames)
     and @hull[0] == @from
     and @hull[@hull.size - 1] == other.to
-    and other.floor().is_flatter(@line())
+    and @leaves_room(other, :either)
+}
+
+// Whether some period is within both limits.
+spec fn Limit.leaves_room(self, other: Limit, halves: Halves) -> Bool {
+  halves.is_within(other.floor().rise * @line().run, @line().rise * other.floor().run)
 }
 
 // Whether it goes through a corner, and isn't below the corners next to that.
@@ -196,7 +201,7 @@ proof fn tightening_meets_gates(
   require was.is_exact(other, frames), other.meets_gates(frames)
   require every earlier in frames { earlier.slot < frame.slot }
   require now.side == was.side, now.is_tightened(was, frame)
-  require was.floor().height(frame) > 0, other.line().height(frame) < 0
+  require was.floor().height(frame) > 0, other.line().height(frame) <= 0
   claim now.meets_gates(frames + [frame])
   claim now.side.is_hull(now.hull.items(), frames)
 
@@ -235,7 +240,7 @@ proof fn corner_keeps_hull(
 
   require floor.side == side, side.is_hull(was, frames)
   require every earlier in frames { earlier.slot < frame.slot }
-  require line.through == was[0], line.is_over(frames), line.height(frame) < 0
+  require line.through == was[0], line.is_over(frames), line.height(frame) <= 0
   require floor.through == was[was.size - 1], floor.is_over(frames)
   require if floor.height(frame) > 0 { side.adds_corner(was, now, frame) } else { now == was }
 
@@ -252,11 +257,11 @@ proof fn corner_keeps_hull(
   }
 }
 
-// A limit that has just been lowered to a frame is still above the other one.
-proof fn stays_open(tight: Limit, other: Limit, frames: [Frame]) {
+// A limit that has just been lowered to a frame still leaves room above the other one.
+proof fn stays_open(tight: Limit, other: Limit, frames: [Frame], halves: Halves) {
   require tight.side != other.side, other.meets_gates(frames), frames.has(tight.from)
-  require other.line().height(tight.to) < 0
-  claim other.floor().is_flatter(tight.line()) and tight.floor().is_flatter(other.line())
+  require halves.is_within(other.line().height(tight.to), 0)
+  claim tight.leaves_room(other, halves) and other.leaves_room(tight, halves)
 
   prove other.floor().height(tight.from) <= 0
 }
@@ -267,7 +272,7 @@ spec fn took_frame(was: Limit, tight: Limit, now: Limit, other: Limit, frame: Fr
     and now.side == was.side
     and now.from == tight.from
     and now.to == tight.to
-    and was.line().height(frame) < 0
+    and was.line().height(frame) <= 0
     and (if was.floor().height(frame) > 0 {
       tight.is_tightened(was, frame)
     } else {
@@ -290,8 +295,9 @@ proof fn one_side_is_exact(
 ) {
   require was.is_exact(other, frames), other.meets_gates(frames)
   require every earlier in frames { earlier.slot < frame.slot }
-  require took_frame(was, tight, now, other, frame), other.line().height(frame) < 0
-  claim now.meets_gates(frames + [frame]) and now.line().height(frame) < 0
+  require took_frame(was, tight, now, other, frame), other.line().height(frame) <= 0
+  claim now.meets_gates(frames + [frame])
+  claim now.line().height(frame) < 0 or now.line() == was.line()
   claim now.side.is_hull(now.hull.items(), frames + [frame])
   claim now.hull[0] == now.from
   claim now.hull[now.hull.size - 1]
@@ -299,7 +305,7 @@ proof fn one_side_is_exact(
   claim now.to == if was.floor().height(frame) > 0 { frame } else { was.to }
 
   if was.floor().height(frame) > 0 { tightening_meets_gates(was, tight, other, frames, frame) }
-  prove tight.meets_gates(frames + [frame]) and tight.line().height(frame) < 0
+  prove tight.meets_gates(frames + [frame]) and tight.line().height(frame) <= 0
   prove tight.line().is_over(frames)
   corner_keeps_hull(
     tight.hull.items(),
@@ -320,52 +326,66 @@ proof fn adding_is_exact(
   lower: Limit,
   frames: [Frame],
   frame: Frame,
+  halves: Halves,
 ) {
   require upper_was.is_exact(lower_was, frames), lower_was.is_exact(upper_was, frames)
+  require upper_was.leaves_room(lower_was, halves)
+  require halves.is_within(upper_was.line().height(frame), 0)
+  require halves.is_within(lower_was.line().height(frame), 0)
   require every earlier in frames { earlier.slot < frame.slot }
   require took_frame(upper_was, upper_tight, upper, lower_was, frame)
   require took_frame(lower_was, lower_tight, lower, upper_was, frame)
   claim upper.is_exact(lower, frames + [frame]) and lower.is_exact(upper, frames + [frame])
+  claim upper.leaves_room(lower, halves)
 
   one_side_is_exact(upper_was, upper_tight, upper, lower_was, frames, frame)
   one_side_is_exact(lower_was, lower_tight, lower, upper_was, frames, frame)
-  if upper_was.floor().height(frame) > 0 { stays_open(upper, lower, frames + [frame]) }
-  if lower_was.floor().height(frame) > 0 { stays_open(lower, upper, frames + [frame]) }
+  if upper_was.floor().height(frame) > 0 { stays_open(upper, lower, frames + [frame], halves) }
+  if lower_was.floor().height(frame) > 0 { stays_open(lower, upper, frames + [frame], halves) }
 }
 
 // A period that's between the limits suits every pair of frames.
 proof fn between_limits(corridor: Corridor, period: Int, scale: Int) {
   spec longest = corridor.upper.line()
   spec shortest = corridor.lower.floor()
+  spec halves = corridor.halves
 
   require scale > 0
-  require shortest.rise * scale < period * shortest.run, period * longest.run < longest.rise * scale
+  require halves.is_within(shortest.rise * scale, period * shortest.run)
+  require halves.is_within(period * longest.run, longest.rise * scale)
 
-  claim keeps_period(corridor.frames, period, scale)
+  claim keeps_period(corridor.frames, period, scale, halves)
 
   prove every from in corridor.frames {
     every to in corridor.frames {
-      lateness(to, period, scale) - lateness(from, period, scale) < scale
+      halves.is_within(lateness(to, period, scale) - lateness(from, period, scale), scale)
     }
   } by {
     if to.slot < from.slot {
-      // Each limit's line meets both frames' gates, and this period is strictly within it.
+      // Each limit's line meets both frames' gates, and this period is within it.
       mirror(corridor.upper, from)
-      strictly_within(longest, from, to, period, scale)
+      pair_is_within(longest, from, to, period, scale, halves)
     } else if from.slot < to.slot {
       // The same goes for the other side.
       mirror(corridor.lower, from)
-      strictly_within(shortest, from, to, period, scale)
+      pair_is_within(shortest, from, to, period, scale, halves)
     }
   }
 }
 
-proof fn strictly_within(line: Line, from: Frame, to: Frame, period: Int, scale: Int) {
+proof fn pair_is_within(
+  line: Line,
+  from: Frame,
+  to: Frame,
+  period: Int,
+  scale: Int,
+  halves: Halves,
+) {
   require line.side == :upper, line.run > 0, scale > 0, line.gain(from, to) <= line.run
   require from.slot != to.slot
-  require if from.slot < to.slot { line.rise * scale < period * line.run }
-  require if to.slot < from.slot { period * line.run < line.rise * scale }
-  claim lateness(to, period, scale) - lateness(from, period, scale) < scale
+  require if from.slot < to.slot { halves.is_within(line.rise * scale, period * line.run) }
+  require if to.slot < from.slot { halves.is_within(period * line.run, line.rise * scale) }
+  claim halves.is_within(lateness(to, period, scale) - lateness(from, period, scale), scale)
 
   slots = to.slot - from.slot
   ticks = to.time - from.time - 1

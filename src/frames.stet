@@ -14,3 +14,12 @@ pub type TicksPerSecond = Int where 1 <= it <= 4_294_967_295
 pub type Slot = Int where 0 <= it <= 2 * max_frames
 
 pub data Frame { slot: Slot, time: Time }
+
+// Which way a time that was exactly between two ticks was rounded. With `either`, each may differ.
+pub type Halves = up | either
+
+// Whether an amount is within a limit that comes from rounding. Only a half that went down can take
+// it all the way there.
+pub spec fn Halves.is_within(self, amount: Int, limit: Int) -> Bool {
+  if self == :either { amount <= limit } else { amount < limit }
+}

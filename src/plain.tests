@@ -1,13 +1,15 @@
 // Slow and obvious versions to compare with, which call none of the program's code.
-import ./frames { Frame }
+import ./frames { Frame, Halves }
 
-// The periods that fit are above `shortest` and below `longest`, each as (ticks, slots).
+// The periods that fit are above `shortest` and below `longest`, each as (ticks, slots). If halves
+// go either way, those two fit as well, apart from a period of 0.
 pub data Periods { shortest: (Int, Int), longest: (Int, Int) }
 
 pub fn is_less(a: (Int, Int), b: (Int, Int)) -> Bool { i128(a.0) * b.1 < i128(b.0) * a.1 }
 
-// Tries every pair of two or more frames. Rounding changes the time between them by under a tick.
-pub fn periods(frames: [Frame]) -> Periods? {
+// Tries every pair of two or more frames. Rounding changes the time between them by under a tick,
+// or by a whole one if halves go either way.
+pub fn periods(frames: [Frame], halves: Halves) -> Periods? {
   var shortest = (0, 1), longest = (1, 0)
   for j, later in frames {
     for earlier in frames[..j] {
@@ -18,12 +20,13 @@ pub fn periods(frames: [Frame]) -> Periods? {
     }
   }
 
-  if is_less(shortest, longest) { Periods { shortest, longest } } else { none }
+  just_one = halves == :either and longest.0 > 0 and not is_less(longest, shortest)
+  if is_less(shortest, longest) or just_one { Periods { shortest, longest } } else { none }
 }
 
 // Tries each denominator in turn, and returns (frames, seconds).
 pub fn simplest_rate(frames: [Frame], ticks_per_second: Int) -> (Int, Int) {
-  limits = periods(frames) else panic("no rate fits")
+  limits = periods(frames, :up) else panic("no rate fits")
   var seconds = 1
   loop {
     ticks = ticks_per_second * seconds

@@ -16,10 +16,10 @@ pub type Stretch {
 }
   claim @frames.size > 0 and @frames[0].slot == 0 and @rates.is_usable()
   // Its rate and offset give back each of its timestamps.
-  claim @timing.clock().explains(@frames)
+  claim @timing.clock().explains(@frames, :up)
   // Its range has every rate that fits, and no other.
   claim every rate: Ratio {
-    @rates.holds(rate) == fits(@frames, rate, @timing.ticks_per_second)
+    @rates.holds(rate) == fits(@frames, rate, @timing.ticks_per_second, :up)
   }
 
 // Whether no steady clock could follow the frames with one at this time, in any slot up to
@@ -27,7 +27,7 @@ pub type Stretch {
 spec fn is_ruled_out(frames: [Frame], time: Int, latest: Int) -> Bool {
   every clock: SteadyClock {
     every slot in frames[frames.size - 1].slot + 1..=latest {
-      not (clock.explains(frames) and clock.stamps(slot, time))
+      not (clock.explains(frames, :up) and clock.stamps(slot, time, :up))
     }
   }
 }
@@ -51,7 +51,7 @@ pub fn first_stretch(times: [Time], ticks_per_second: TicksPerSecond) -> Stretch
   // No rate that fits has a smaller denominator or numerator, or is outside its range. So of
   // several whole rates, it has the lowest.
   claim every clock: SteadyClock, rate: Ratio {
-    if clock.explains(frames) and clock.has_rate(rate, ticks_per_second) {
+    if clock.explains(frames, :up) and clock.has_rate(rate, ticks_per_second) {
       result.timing.rate.seconds <= rate.denominator
         and result.timing.rate.frames <= rate.numerator
         and result.rates.holds(rate)
@@ -82,7 +82,7 @@ pub fn first_stretch(times: [Time], ticks_per_second: TicksPerSecond) -> Stretch
 
   // So a recording that kept a steady clock is never split, or said to have dropped a frame.
   claim every clock: SteadyClock {
-    if every at in 0..times.size { clock.stamps(at, times[at]) } {
+    if every at in 0..times.size { clock.stamps(at, times[at], :up) } {
       count == times.size and every at in 0..count { frames[at].slot == at }
     }
   }
@@ -91,15 +91,15 @@ pub fn first_stretch(times: [Time], ticks_per_second: TicksPerSecond) -> Stretch
   if times.size == 1 or times[1] < times[0] {
     // Any rate fits a frame on its own.
     prove every rate: Ratio {
-      if rate.numerator > 0 and rate.denominator > 0 { fits([first], rate, ticks_per_second) }
+      if rate.numerator > 0 and rate.denominator > 0 { fits([first], rate, ticks_per_second, :up) }
     } by {
-      fitting_is_keeping_period([first], rate, ticks_per_second)
+      fitting_is_keeping_period([first], rate, ticks_per_second, :up)
     }
 
     return with_simplest_rate([first], Range { low: Fraction(0, 1), high: none }, ticks_per_second)
   }
 
-  var corridor = Corridor(first, Frame { slot: 1, time: times[1] })
+  var corridor = Corridor(first, Frame { slot: 1, time: times[1] }, :up)
   for at in 2..times.size {
     // The claims above hold of the frames so far.
     invariant corridor.frames.size == at and corridor.frames[0].slot == 0
@@ -115,7 +115,7 @@ pub fn first_stretch(times: [Time], ticks_per_second: TicksPerSecond) -> Stretch
     }
 
     invariant every clock: SteadyClock {
-      if every i in 0..times.size { clock.stamps(i, times[i]) } {
+      if every i in 0..times.size { clock.stamps(i, times[i], :up) } {
         every i in 0..at { corridor.frames[i].slot == i }
       }
     }
@@ -140,7 +140,9 @@ fn with_simplest_rate(
 ) -> Stretch {
   proved require frames.size > 0, frames[0].slot == 0
   proved require rates.is_usable(), is_rate_sized(rates.mediant())
-  proved require every rate: Ratio { rates.holds(rate) == fits(frames, rate, ticks_per_second) }
+  proved require every rate: Ratio {
+    rates.holds(rate) == fits(frames, rate, ticks_per_second, :up)
+  }
 
   timing = fit(frames, ticks_per_second, Rate.of(rates.simplest())) else never
   Stretch { frames, rates, timing }
@@ -167,12 +169,17 @@ const standard_rates: List<(Int, u64)> = [
 // out everything simpler than 24000/1001, so a shorter clip's true rate is often one of these.
 pub fn Stretch.standard_alternatives(self) -> List<Timing> {
   claim every timing in result {
-    timing.ticks_per_second == @timing.ticks_per_second and timing.clock().explains(@frames)
+    timing.ticks_per_second == @timing.ticks_per_second and timing.clock().explains(@frames, :up)
   }
 
   // None that fits is left out.
   claim every (frames, seconds) in standard_rates {
-    if fits(@frames, Ratio { numerator: frames, denominator: seconds }, @timing.ticks_per_second) {
+    if fits(
+      @frames,
+      Ratio { numerator: frames, denominator: seconds },
+      @timing.ticks_per_second,
+      :up,
+    ) {
       (result + [@timing]).any(
         timing => timing.rate.frames == frames and timing.rate.seconds == seconds
       )

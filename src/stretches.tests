@@ -139,13 +139,13 @@ test "stretches agree with the plain version" (seed: u64, coarse: Bool) {
 
     for at in 1..frames.size {
       for slot in frames[at - 1].slot + 1..frames[at].slot {
-        expect plain.periods(frames[..at] + [Frame { slot, time: frames[at].time }]) is none
+        expect plain.periods(frames[..at] + [Frame { slot, time: frames[at].time }], :up) is none
       }
     }
 
     if times.get(done) is some(time) {
       next = Frame { slot: frames[frames.size - 1].slot + 1, time }
-      expect plain.periods(frames + [next]) is none
+      expect plain.periods(frames + [next], :up) is none
     }
   }
 }

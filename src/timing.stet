@@ -49,7 +49,7 @@ fn Timing.drift(self, frame: Frame) -> i128 {
 
 // How many half parts a frame's timestamp is later than its exact time.
 fn Timing.error(self, frame: Frame) -> i128 {
-  proved require @clock().stamps(frame.slot, frame.time)
+  proved require @clock().stamps(frame.slot, frame.time, :up)
 
   2 * @drift(frame) - @shift
 }
@@ -60,11 +60,11 @@ pub fn fit(frames: [Frame], ticks_per_second: TicksPerSecond, rate: Rate) -> Tim
   claim if result is some(timing) {
     timing.rate == rate
       and timing.ticks_per_second == ticks_per_second
-      and timing.clock().explains(frames)
+      and timing.clock().explains(frames, :up)
   }
 
-  claim if fits(frames, rate.ratio(), ticks_per_second) { result is not none } by {
-    fitting_is_keeping_period(frames, rate.ratio(), ticks_per_second)
+  claim if fits(frames, rate.ratio(), ticks_per_second, :up) { result is not none } by {
+    fitting_is_keeping_period(frames, rate.ratio(), ticks_per_second, :up)
   }
 
   unshifted = Timing { ticks_per_second, rate, first_time: frames[0].time, shift: 0 }
@@ -115,7 +115,7 @@ pub spec fn Timing.new_time(self, slot: Int, new_ticks_per_second: Int) -> Int {
 // Returns a frame's exact time on a clock with other ticks, rounded to the nearest, with halves
 // going up. The frame has to be one that this timing gives back.
 pub fn Timing.retime(self, frame: Frame, new_ticks_per_second: TicksPerSecond) -> i128 {
-  proved require @clock().stamps(frame.slot, frame.time)
+  proved require @clock().stamps(frame.slot, frame.time, :up)
   claim rounds_to(
     (@clock().start + frame.slot * @clock().period) * new_ticks_per_second,
     @clock().scale * @ticks_per_second,
