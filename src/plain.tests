@@ -25,13 +25,19 @@ pub fn periods(frames: [Frame], halves: Halves) -> Periods? {
 }
 
 // Tries each denominator in turn, and returns (frames, seconds).
-pub fn simplest_rate(frames: [Frame], ticks_per_second: Int) -> (Int, Int) {
-  limits = periods(frames, :up) else panic("no rate fits")
+pub fn simplest_rate(frames: [Frame], ticks_per_second: Int, halves: Halves) -> (Int, Int) {
+  limits = periods(frames, halves) else panic("no rate fits")
   var seconds = 1
   loop {
     ticks = ticks_per_second * seconds
-    count = ticks * limits.longest.1 / limits.longest.0 + 1
-    if is_less(limits.shortest, (ticks, count)) { return (count, seconds) }
+    if halves == :either {
+      count = max((ticks * limits.longest.1).ceil_div(limits.longest.0), 1)  // A rate is positive.
+      if not is_less((ticks, count), limits.shortest) { return (count, seconds) }
+    } else {
+      count = ticks * limits.longest.1 / limits.longest.0 + 1
+      if is_less(limits.shortest, (ticks, count)) { return (count, seconds) }
+    }
+
     seconds += 1
   }
 }

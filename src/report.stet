@@ -28,7 +28,7 @@ pub fn write(times: [Time], settings: Settings) -> ProofOnly<List<Section>> {
     every at, section in result {
       section.follows(result[..at])
         and section.done < times.size
-        and section.stretch == first_stretch(times[section.done..], settings.ticks)
+        and section.stretch == first_stretch(times[section.done..], settings.ticks, :up)
         and (settings.show == :times or section.rates == rates_text(section.stretch))
     }
   }
@@ -50,13 +50,13 @@ pub fn write(times: [Time], settings: Settings) -> ProofOnly<List<Section>> {
     invariant every at, section in sections {
       section.follows(sections[..at])
         and section.done < times.size
-        and section.stretch == first_stretch(times[section.done..], settings.ticks)
+        and section.stretch == first_stretch(times[section.done..], settings.ticks, :up)
         and (settings.show == :times or section.rates == rates_text(section.stretch))
     }
 
     invariant has_written(pending, sections.flat_map(section => section.text(settings)))
 
-    stretch = first_stretch(times[done..], settings.ticks)
+    stretch = first_stretch(times[done..], settings.ticks, :up)
     number += 1
     rates = if settings.show == :times { "" } else { rates_text(stretch) }
     write_section(edit pending, stretch, number, done, rates, settings)

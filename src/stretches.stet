@@ -4,7 +4,7 @@ must not panic
 import ./corridor { Corridor }
 import ./drops
 import ./fraction { Fraction, Range, Ratio }
-import ./frames { Frame, TicksPerSecond, Time, max_frames }
+import ./frames { Frame, Halves, TicksPerSecond, Time, max_frames }
 import ./steady { SteadyClock, fits, fitting_is_keeping_period }
 import ./timing { Rate, Timing, fit, is_rate_sized }
 
@@ -13,28 +13,29 @@ pub type Stretch {
   pub readonly frames: List<Frame>,
   pub readonly rates: Range,
   pub readonly timing: Timing,
+  pub readonly halves: Halves,
 }
   claim @frames.size > 0 and @frames[0].slot == 0 and @rates.is_usable()
   // Its rate and offset give back each of its timestamps.
-  claim @timing.clock().explains(@frames, :up)
+  claim @timing.clock().explains(@frames, @halves)
   // Its range has every rate that fits, and no other.
   claim every rate: Ratio {
-    @rates.holds(rate) == fits(@frames, rate, @timing.ticks_per_second, :up)
+    @rates.holds(rate) == fits(@frames, rate, @timing.ticks_per_second, @halves)
   }
 
 // Whether no steady clock could follow the frames with one at this time, in any slot up to
 // `latest`.
-spec fn is_ruled_out(frames: [Frame], time: Int, latest: Int) -> Bool {
+spec fn is_ruled_out(frames: [Frame], time: Int, latest: Int, halves: Halves) -> Bool {
   every clock: SteadyClock {
     every slot in frames[frames.size - 1].slot + 1..=latest {
-      not (clock.explains(frames, :up) and clock.stamps(slot, time, :up))
+      not (clock.explains(frames, halves) and clock.stamps(slot, time, halves))
     }
   }
 }
 
 // Returns the longest stretch that the times begin with. Each frame takes the earliest slot that it
 // can, so frames only count as dropped where no steady rate could do without them.
-pub fn first_stretch(times: [Time], ticks_per_second: TicksPerSecond) -> Stretch {
+pub fn first_stretch(times: [Time], ticks_per_second: TicksPerSecond, halves: Halves) -> Stretch {
   require 0 < times.size <= max_frames
   claim terminates
   spec frames = result.frames
@@ -46,12 +47,12 @@ pub fn first_stretch(times: [Time], ticks_per_second: TicksPerSecond) -> Stretch
   claim every at in 1..count { frames[at - 1].slot < frames[at].slot }
 
   // Its rate and offset give back each of them, as any Stretch's do, and are on the input's clock.
-  claim result.timing.ticks_per_second == ticks_per_second
+  claim result.timing.ticks_per_second == ticks_per_second and result.halves == halves
 
   // No rate that fits has a smaller denominator or numerator, or is outside its range. So of
   // several whole rates, it has the lowest.
   claim every clock: SteadyClock, rate: Ratio {
-    if clock.explains(frames, :up) and clock.has_rate(rate, ticks_per_second) {
+    if clock.explains(frames, halves) and clock.has_rate(rate, ticks_per_second) {
       result.timing.rate.seconds <= rate.denominator
         and result.timing.rate.frames <= rate.numerator
         and result.rates.holds(rate)
@@ -60,12 +61,12 @@ pub fn first_stretch(times: [Time], ticks_per_second: TicksPerSecond) -> Stretch
 
   // It ends only if no clock could include the next frame, even after likely drops.
   claim if count < times.size {
-    is_ruled_out(frames, times[count], frames[count - 1].slot + 1)
+    is_ruled_out(frames, times[count], frames[count - 1].slot + 1, halves)
   }
 
   claim every slot: Int {
     if count < times.size and drops.is_likely(frames, times[count..], slot) {
-      is_ruled_out(frames, times[count], slot)
+      is_ruled_out(frames, times[count], slot, halves)
     }
   }
 
@@ -78,11 +79,13 @@ pub fn first_stretch(times: [Time], ticks_per_second: TicksPerSecond) -> Stretch
   claim frames[count - 1].slot + 1 - count < count
 
   // No gap could have fewer dropped frames.
-  claim every at in 1..count { is_ruled_out(frames[..at], times[at], frames[at].slot - 1) }
+  claim every at in 1..count {
+    is_ruled_out(frames[..at], times[at], frames[at].slot - 1, halves)
+  }
 
   // So a recording that kept a steady clock is never split, or said to have dropped a frame.
   claim every clock: SteadyClock {
-    if every at in 0..times.size { clock.stamps(at, times[at], :up) } {
+    if every at in 0..times.size { clock.stamps(at, times[at], halves) } {
       count == times.size and every at in 0..count { frames[at].slot == at }
     }
   }
@@ -91,21 +94,29 @@ pub fn first_stretch(times: [Time], ticks_per_second: TicksPerSecond) -> Stretch
   if times.size == 1 or times[1] < times[0] {
     // Any rate fits a frame on its own.
     prove every rate: Ratio {
-      if rate.numerator > 0 and rate.denominator > 0 { fits([first], rate, ticks_per_second, :up) }
+      if rate.numerator > 0 and rate.denominator > 0 {
+        fits([first], rate, ticks_per_second, halves)
+      }
     } by {
-      fitting_is_keeping_period([first], rate, ticks_per_second, :up)
+      fitting_is_keeping_period([first], rate, ticks_per_second, halves)
     }
 
-    return with_simplest_rate([first], Range { low: Fraction(0, 1), high: none }, ticks_per_second)
+    return with_simplest_rate(
+      [first],
+      Range { low: Fraction(0, 1), high: none },
+      ticks_per_second,
+      halves,
+    )
   }
 
-  var corridor = Corridor(first, Frame { slot: 1, time: times[1] }, :up)
+  var corridor = Corridor(first, Frame { slot: 1, time: times[1] }, halves)
   for at in 2..times.size {
     // The claims above hold of the frames so far.
     invariant corridor.frames.size == at and corridor.frames[0].slot == 0
+    invariant corridor.halves == halves
     invariant every i in 0..at { corridor.frames[i].time == times[i] }
     invariant every i in 1..at {
-      is_ruled_out(corridor.frames[..i], times[i], corridor.frames[i].slot - 1)
+      is_ruled_out(corridor.frames[..i], times[i], corridor.frames[i].slot - 1, halves)
     }
 
     invariant corridor.frames[at - 1].slot <= 2 * (at - 1)
@@ -115,7 +126,7 @@ pub fn first_stretch(times: [Time], ticks_per_second: TicksPerSecond) -> Stretch
     }
 
     invariant every clock: SteadyClock {
-      if every i in 0..times.size { clock.stamps(i, times[i], :up) } {
+      if every i in 0..times.size { clock.stamps(i, times[i], halves) } {
         every i in 0..at { corridor.frames[i].slot == i }
       }
     }
@@ -130,22 +141,23 @@ pub fn first_stretch(times: [Time], ticks_per_second: TicksPerSecond) -> Stretch
   }
 
   rates = corridor.rates(ticks_per_second)
-  with_simplest_rate(corridor.into_frames(), rates, ticks_per_second)
+  with_simplest_rate(corridor.into_frames(), rates, ticks_per_second, halves)
 }
 
 fn with_simplest_rate(
   take frames: List<Frame>,
   rates: Range,
   ticks_per_second: TicksPerSecond,
+  halves: Halves,
 ) -> Stretch {
   proved require frames.size > 0, frames[0].slot == 0
   proved require rates.is_usable(), is_rate_sized(rates.mediant())
   proved require every rate: Ratio {
-    rates.holds(rate) == fits(frames, rate, ticks_per_second, :up)
+    rates.holds(rate) == fits(frames, rate, ticks_per_second, halves)
   }
 
-  timing = fit(frames, ticks_per_second, Rate.of(rates.simplest())) else never
-  Stretch { frames, rates, timing }
+  timing = fit(frames, ticks_per_second, Rate.of(rates.simplest()), halves) else never
+  Stretch { frames, rates, timing, halves }
 }
 
 // The rates that cameras and broadcasts use, as (frames, seconds).
@@ -169,7 +181,8 @@ const standard_rates: List<(Int, u64)> = [
 // out everything simpler than 24000/1001, so a shorter clip's true rate is often one of these.
 pub fn Stretch.standard_alternatives(self) -> List<Timing> {
   claim every timing in result {
-    timing.ticks_per_second == @timing.ticks_per_second and timing.clock().explains(@frames, :up)
+    timing.ticks_per_second == @timing.ticks_per_second
+      and timing.clock().explains(@frames, @halves)
   }
 
   // None that fits is left out.
@@ -178,7 +191,7 @@ pub fn Stretch.standard_alternatives(self) -> List<Timing> {
       @frames,
       Ratio { numerator: frames, denominator: seconds },
       @timing.ticks_per_second,
-      :up,
+      @halves,
     ) {
       (result + [@timing]).any(
         timing => timing.rate.frames == frames and timing.rate.seconds == seconds
@@ -189,6 +202,6 @@ pub fn Stretch.standard_alternatives(self) -> List<Timing> {
   standard_rates.filter_map(((frames, seconds)) => {
     rate = Rate { frames, seconds }
     if rate == @timing.rate or not @rates.has(rate.fraction()) { return none }
-    fit(@frames, @timing.ticks_per_second, rate)
+    fit(@frames, @timing.ticks_per_second, rate, @halves)
   })
 }

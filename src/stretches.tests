@@ -3,10 +3,10 @@ import ./clips { film, recording }
 import ./frames { max_time }
 import ./plain
 
-fn split(times: [Time], ticks_per_second: TicksPerSecond) -> List<Stretch> {
+fn split(times: [Time], ticks_per_second: TicksPerSecond, halves: Halves) -> List<Stretch> {
   var stretches = List<Stretch>(), done = 0
   while done < times.size {
-    stretch = first_stretch(times[done..], ticks_per_second)
+    stretch = first_stretch(times[done..], ticks_per_second, halves)
     done += stretch.frames.size
     stretches.push(stretch)
   }
@@ -14,8 +14,8 @@ fn split(times: [Time], ticks_per_second: TicksPerSecond) -> List<Stretch> {
   stretches
 }
 
-fn outline(times: [Time], ticks_per_second: TicksPerSecond = 1000) -> Text {
-  split(times, ticks_per_second)
+fn outline(times: [Time], ticks_per_second: TicksPerSecond = 1000, halves: Halves = :up) -> Text {
+  split(times, ticks_per_second, halves)
     .map(each_one => {
       rate = each_one.timing.rate
       count = each_one.frames.size
@@ -60,12 +60,44 @@ test "film that was rounded down or up is one stretch" {
   expect outline(times) == "18000 at 24000/1001"
 }
 
-// The open questions in NOTES.md give these examples, so they change with its answers.
-test "film whose halves went to the even tick is split" {
+test "film whose halves went to the even tick is split, unless they may go either way" {
   times = List<Time>.filled_by(18_000, n => n.mul_div(1001, 24, :half_even) else never)
-  expect split(times, 1000).size == 375
+  expect split(times, 1000, :up).size == 375
+  expect outline(times, halves: :either) == "18000 at 24000/1001"
 }
 
+test "so is film that was worked out in floating point" {
+  fps = 24000.0 / 1001.0
+  times = List<Time>.filled_by(18_000, n => (F64(n) / fps * 1000.0).round().to_int() else never)
+  expect split(times, 1000, :up).size > 100
+  expect outline(times, halves: :either) == "18000 at 24000/1001"
+}
+
+test "a steady clip is one stretch, whichever way each half went" (seed: u64) {
+  var rng = random.new(seed), times = List<Time>()
+  scale = 2 * rng.between(1, 13)
+  period = rng.between(1, 100)
+  start = rng.between(-1000, 1000)
+  for n in 0..200 {
+    exact = start + n * period
+    goes_down = exact.floor_mod(scale) == scale / 2 and rng.below(2) == 0
+    times.push((exact + scale / 2).floor_div(scale) - Int(goes_down))
+  }
+
+  frames = first_stretch(times, 1000, :either).frames
+  expect frames.size == 200 and frames[199].slot == 199
+}
+
+// With `either`, a time can be one tick late, but no more, and still can't go backward.
+expect outline([0, 40, 81, 120, 160], halves: :either) == "5 at 25/1"
+expect outline([0, 40, 80, 120, 162], halves: :either) == "4 at 25/1, 1 at 1/1"
+expect outline([5, 5, 4], halves: :either) == "2 at 1000/1, 1 at 1/1"
+expect outline([5, 4], halves: :either) == "1 at 1/1, 1 at 1/1"
+
+// A gap can be drops even when just one clock is left.
+expect outline([0, 40, 81, 120, 201, 240, 320], halves: :either) == "7 at 25/1 less 2"
+
+// A slower rate that fits with nothing dropped wins over a drop.
 expect outline([0, 1, 2, 3, 5, 6, 7], 25) == "7 at 19/1"
 expect outline([0, 67, 100, 167, 200, 267]) == "2 at 15/1, 2 at 15/1, 2 at 15/1"
 expect outline([67, 100, 167, 200, 267]) == "5 at 30/1 less 2"
@@ -86,13 +118,13 @@ test "frames that are taken out of a recording are found exactly" (seed: u64) {
     slots.push(slot)
   }
 
-  expect first_stretch(times, 1000).frames.map(frame => Int(frame.slot)) == slots
+  expect first_stretch(times, 1000, each(Halves.all)).frames.map(frame => Int(frame.slot)) == slots
 }
 
 test "a standard rate is always chosen or offered" (from: u16, count: u8) {
   (frames, seconds) = standard_rates[each(0..standard_rates.size)]
   times = recording(frames, Int(seconds), 1000, from, Int(from) + count + 2)
-  stretch = first_stretch(times, 1000)
+  stretch = first_stretch(times, 1000, each(Halves.all))
   offered = stretch.standard_alternatives() + [stretch.timing]
   expect offered.count(timing => timing.rate == Rate { frames, seconds }) == 1
 }
@@ -101,6 +133,9 @@ test "the ends of the ranges" {
   expect outline([-max_time, max_time], 1) == "2 at 1/8000000000000000000"
   expect outline([-max_time, 0, max_time], 4_294_967_295) == "3 at 113698/105889514113285"
   expect outline([max_time, -max_time, -max_time], 4_294_967_295) == "1 at 1/1, 2 at 4294967296/1"
+  expect outline([-max_time, max_time], 1, :either) == "2 at 1/7999999999999999999"
+  expect outline([max_time, -max_time, -max_time], 4_294_967_295, :either)
+    == "1 at 1/1, 2 at 4294967295/1"
 }
 
 // A few recordings end to end, with some of their frames lost or late.
@@ -120,32 +155,33 @@ fn damaged_clip(seed: u64, ticks_per_second: Int) -> List<Time> {
   times
 }
 
-test "stretches agree with the plain version" (seed: u64, coarse: Bool) {
+test "stretches agree with the plain version" (seed: u64, coarse: Bool, halves: Halves) {
   ticks_per_second = if coarse { 30 } else { 1000 }
   times = damaged_clip(seed, ticks_per_second)
   var done = 0
-  for stretch in split(times, ticks_per_second) {
+  for stretch in split(times, ticks_per_second, halves) {
     frames = stretch.frames
     expect frames.map(frame => frame.time) == times[done..done + frames.size]
     done += frames.size
 
     timing = stretch.timing
-    (count, seconds) = plain.simplest_rate(frames, ticks_per_second)
+    (count, seconds) = plain.simplest_rate(frames, ticks_per_second, halves)
     expect timing.rate == Rate { frames: count, seconds: u64(seconds) }
     for frame in frames {
       parts = timing.first_time * count + frame.slot * ticks_per_second * seconds
       expect (2 * parts + timing.shift + count).floor_div(2 * count) == frame.time
+        or (halves == :either and 2 * parts + timing.shift == (2 * frame.time + 1) * count)
     }
 
     for at in 1..frames.size {
       for slot in frames[at - 1].slot + 1..frames[at].slot {
-        expect plain.periods(frames[..at] + [Frame { slot, time: frames[at].time }], :up) is none
+        expect plain.periods(frames[..at] + [Frame { slot, time: frames[at].time }], halves) is none
       }
     }
 
     if times.get(done) is some(time) {
       next = Frame { slot: frames[frames.size - 1].slot + 1, time }
-      expect plain.periods(frames + [next], :up) is none
+      expect plain.periods(frames + [next], halves) is none
     }
   }
 }

@@ -2,7 +2,7 @@
 must not panic
 
 import ./fraction { Fraction, Ratio }
-import ./frames { Frame, Slot, TicksPerSecond, Time }
+import ./frames { Frame, Halves, Slot, TicksPerSecond, Time }
 import ./steady { SteadyClock, fits, fitting_is_keeping_period, rounds_to }
 
 // So many frames in so many seconds, in lowest terms. The limits follow from those on frames.
@@ -49,22 +49,27 @@ fn Timing.drift(self, frame: Frame) -> i128 {
 
 // How many half parts a frame's timestamp is later than its exact time.
 fn Timing.error(self, frame: Frame) -> i128 {
-  proved require @clock().stamps(frame.slot, frame.time, :up)
+  proved require @clock().stamps(frame.slot, frame.time, :either)
 
   2 * @drift(frame) - @shift
 }
 
 // Finds an offset with which the rate gives back every frame's timestamp, if there is one.
-pub fn fit(frames: [Frame], ticks_per_second: TicksPerSecond, rate: Rate) -> Timing? {
+pub fn fit(
+  frames: [Frame],
+  ticks_per_second: TicksPerSecond,
+  rate: Rate,
+  halves: Halves,
+) -> Timing? {
   require frames.size > 0, frames[0].slot == 0
   claim if result is some(timing) {
     timing.rate == rate
       and timing.ticks_per_second == ticks_per_second
-      and timing.clock().explains(frames, :up)
+      and timing.clock().explains(frames, halves)
   }
 
-  claim if fits(frames, rate.ratio(), ticks_per_second, :up) { result is not none } by {
-    fitting_is_keeping_period(frames, rate.ratio(), ticks_per_second, :up)
+  claim if fits(frames, rate.ratio(), ticks_per_second, halves) { result is not none } by {
+    fitting_is_keeping_period(frames, rate.ratio(), ticks_per_second, halves)
   }
 
   unshifted = Timing { ticks_per_second, rate, first_time: frames[0].time, shift: 0 }
@@ -83,12 +88,17 @@ pub fn fit(frames: [Frame], ticks_per_second: TicksPerSecond, rate: Rate) -> Tim
     most = max(most, drift)
   }
 
+  // Frames that are a whole tick apart leave one offset, which puts both on a half.
+  tick = rate.frames
+  if halves == :either and most == least + tick {
+    return Timing { ..unshifted, shift: Int(least + most) }
+  }
+
   // The drifts are all multiples of `grain`. A shift that's one too puts some frame of the clock
   // exactly on a tick, as it is in a clip that was cut from a recording that began at 0.
-  tick = rate.frames
   grain = tick.gcd(ticks_per_second)
 
-  // If the rate fits, the earliest and latest frames are less than a tick apart.
+  // If the rate fits, the earliest and latest frames are now less than a tick apart.
   prove most - least
     == (latest.time - earliest.time) * tick
       - (latest.slot - earliest.slot) * rate.seconds * ticks_per_second
@@ -101,7 +111,8 @@ pub fn fit(frames: [Frame], ticks_per_second: TicksPerSecond, rate: Rate) -> Tim
   )
   if most > least + tick - grain { return none }
   half = tick / grain / 2 * grain
-  shift = max(most - half, min(0, least + tick - grain - half))
+  highest = least + if halves == :either { half } else { tick - grain - half }
+  shift = max(most - half, min(0, highest))
   Timing { ..unshifted, shift: Int(2 * shift) }
 }
 
@@ -115,7 +126,7 @@ pub spec fn Timing.new_time(self, slot: Int, new_ticks_per_second: Int) -> Int {
 // Returns a frame's exact time on a clock with other ticks, rounded to the nearest, with halves
 // going up. The frame has to be one that this timing gives back.
 pub fn Timing.retime(self, frame: Frame, new_ticks_per_second: TicksPerSecond) -> i128 {
-  proved require @clock().stamps(frame.slot, frame.time, :up)
+  proved require @clock().stamps(frame.slot, frame.time, :either)
   claim rounds_to(
     (@clock().start + frame.slot * @clock().period) * new_ticks_per_second,
     @clock().scale * @ticks_per_second,
