@@ -4,7 +4,7 @@ must be proved
 
 import cli
 import io
-import ./frames { TicksPerSecond, Time }
+import ./frames { Halves, TicksPerSecond, Time }
 import ./report
 import ./timestamps
 
@@ -15,10 +15,15 @@ data Options {
   ticks: TicksPerSecond = 1000,        // the input's ticks in a second
   new_ticks: TicksPerSecond = 90_000,  // the new clock's ticks in a second
   show: report.Show = :all,            // what to print
+  halves: Halves = :up,                // which way half a tick was rounded
 }
 
 Options is cli.Cli {
-  file as "FILE", ticks as "-t --ticks", new_ticks as "-n --new-ticks", show as "-s --show"
+  file as "FILE",
+  ticks as "-t --ticks",
+  new_ticks as "-n --new-ticks",
+  show as "-s --show",
+  halves as "--halves"
 }
 
 fn main() -> u8 {
@@ -38,7 +43,10 @@ fn main() -> u8 {
   // The report uses the options that were given, each in its own place.
   claim before report.write(_, used) {
     any cli.read<Options>(_) returned given {
-      used.ticks == given.ticks and used.new_ticks == given.new_ticks and used.show == given.show
+      used.ticks == given.ticks
+        and used.new_ticks == given.new_ticks
+        and used.show == given.show
+        and used.halves == given.halves
     }
   }
 
@@ -67,6 +75,7 @@ fn main() -> u8 {
     ticks: options.ticks,
     new_ticks: options.new_ticks,
     show: options.show,
+    halves: options.halves,
   }
 
   _ = report.write(times, settings) catch e {

@@ -5,14 +5,14 @@ part report_layout
 
 import io
 import ./fraction { Range }
-import ./frames { Frame, TicksPerSecond, Time, max_frames }
+import ./frames { Frame, Halves, TicksPerSecond, Time, max_frames }
 import ./stretches { Stretch, first_stretch }
 import ./timing { Rate, Timing }
 
 // With `times`, the report has only the new times, one on each line, for another program to read.
 pub type Show = all | stretches | times
 
-pub data Settings { ticks: TicksPerSecond, new_ticks: TicksPerSecond, show: Show }
+pub data Settings { ticks: TicksPerSecond, new_ticks: TicksPerSecond, show: Show, halves: Halves }
 
 const chunk_bytes = 1 << 16
 
@@ -28,7 +28,7 @@ pub fn write(times: [Time], settings: Settings) -> ProofOnly<List<Section>> {
     every at, section in result {
       section.follows(result[..at])
         and section.done < times.size
-        and section.stretch == first_stretch(times[section.done..], settings.ticks, :up)
+        and section.stretch == first_stretch(times[section.done..], settings.ticks, settings.halves)
         and (settings.show == :times or section.rates == rates_text(section.stretch))
     }
   }
@@ -50,13 +50,13 @@ pub fn write(times: [Time], settings: Settings) -> ProofOnly<List<Section>> {
     invariant every at, section in sections {
       section.follows(sections[..at])
         and section.done < times.size
-        and section.stretch == first_stretch(times[section.done..], settings.ticks, :up)
+        and section.stretch == first_stretch(times[section.done..], settings.ticks, settings.halves)
         and (settings.show == :times or section.rates == rates_text(section.stretch))
     }
 
     invariant has_written(pending, sections.flat_map(section => section.text(settings)))
 
-    stretch = first_stretch(times[done..], settings.ticks, :up)
+    stretch = first_stretch(times[done..], settings.ticks, settings.halves)
     number += 1
     rates = if settings.show == :times { "" } else { rates_text(stretch) }
     write_section(edit pending, stretch, number, done, rates, settings)
@@ -84,6 +84,7 @@ fn write_section(
     pending.extend(heading(stretch.frames, number, done))
     pending.extend(rates)
     write_drops(edit pending, stretch.frames, done)
+    if stretch.halves == :either { write_halves(edit pending, stretch, done, settings.show) }
     print_if_full(edit pending)
   }
 
@@ -122,6 +123,44 @@ fn write_drops(edit pending: List<u8>, frames: [Frame], done: Size) {
     dropped = frames[at].slot - frames[at - 1].slot - 1
     if dropped > 0 {
       pending.extend("  likely dropped: {dropped} before frame {done + at + 1}\n")
+      print_if_full(edit pending)
+    }
+  }
+}
+
+fn write_halves(edit pending: List<u8>, stretch: Stretch, done: Size, show: Show) {
+  claim if succeeds {
+    has_written(pending, old pending + halves_line(stretch, done, show))
+  }
+
+  count = stretch.frames.count(frame => stretch.timing.is_rounded_down(frame))
+  if count == 0 { return }
+
+  pending.extend("  halves rounded down: {count}")
+  if show == :all {
+    pending.extend(if count == 1 { " (frame " } else { " (frames " })
+    write_half_numbers(edit pending, stretch, done)
+    pending.push(')')
+  }
+
+  pending.push('\n')
+}
+
+// Nearly every frame may be listed, so the line is printed as it grows.
+fn write_half_numbers(edit pending: List<u8>, stretch: Stretch, done: Size) {
+  claim if succeeds {
+    has_written(pending, old pending + half_numbers(stretch, done, stretch.frames.size))
+  }
+
+  var is_first = true
+  for at, frame in stretch.frames {
+    invariant has_written(pending, old pending + half_numbers(stretch, done, at))
+    invariant is_first == half_numbers(stretch, done, at).is_empty()
+
+    if stretch.timing.is_rounded_down(frame) {
+      if not is_first { pending.extend(", ") }
+      pending.extend_number(done + at + 1, 10)
+      is_first = false
       print_if_full(edit pending)
     }
   }
@@ -202,6 +241,9 @@ fn range_text(rates: Range) -> Text {
   proved require rates.is_usable()
 
   low = rates.low.decimal(:floor)
-  high = rates.high else return "above {low} fps"
+  high = rates.high else {
+    return if rates.is_closed { "{low} fps or more" } else { "above {low} fps" }
+  }
+
   "{low} to {high.decimal(:ceiling)} fps"
 }

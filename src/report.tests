@@ -3,12 +3,12 @@ import ./clips { film, recording }
 
 with Stdout, Console = FakeStdout.new()
 
-fn report(times: [Time], ticks: TicksPerSecond = 1000) -> Text {
-  written(times, Settings { ticks, new_ticks: 1, show: :stretches })
+fn report(times: [Time], ticks: TicksPerSecond = 1000, halves: Halves = :up) -> Text {
+  written(times, Settings { ticks, new_ticks: 1, show: :stretches, halves })
 }
 
 fn new_times(times: [Time], ticks: TicksPerSecond, new_ticks: TicksPerSecond) -> Text {
-  written(times, Settings { ticks, new_ticks, show: :times })
+  written(times, Settings { ticks, new_ticks, show: :times, halves: :up })
 }
 
 fn as_lines(times: [Time]) -> Text { times.map(time => "{time}\n").join("") }
@@ -54,9 +54,31 @@ expect report([500, 0, 40, 80, 120, 200, 240, 360, 400])
 
 expect report([-67, -33, 0]).contains("offset: -67 + 1/3 ticks\n")
 
-test "any times at any tick rate give a report" (times: List<Time>, ticks: TicksPerSecond) {
-  expect report(times, ticks).is_empty() == times.is_empty()
-  expect report(times.sorted(), ticks).is_empty() == times.is_empty()
+test "any times at any tick rate give a report" (
+  times: List<Time>,
+  ticks: TicksPerSecond,
+  halves: Halves,
+) {
+  expect report(times, ticks, halves).is_empty() == times.is_empty()
+  expect report(times.sorted(), ticks, halves).is_empty() == times.is_empty()
+}
+
+// Halves are numbered through the clip, and a dropped frame has no number.
+expect written([900, 0, 40, 81, 161, 200], Settings {
+  ticks: 1000,
+  new_ticks: 1,
+  show: :all,
+  halves: :either,
+}).contains("before frame 5\n  halves rounded down: 3 (frames 2, 3, 6)\n  times at")
+
+// Where no half went down, there's no line about them.
+expect report([0, 40, 80], halves: :either) == report([0, 40, 80])
+
+test "a list of halves that's longer than a chunk is printed whole" {
+  times = List<Time>.filled_by(20_000, n => 40 * n + Int(n == 2))
+  numbers = List.filled_by(20_000, n => n + 1).filter(n => n != 3).map(n => "{n}").join(", ")
+  expect written(times, Settings { ticks: 1000, new_ticks: 1, show: :all, halves: :either })
+    .contains("fps\n  halves rounded down: 19999 (frames {numbers})\n  times at")
 }
 
 // The times are the original recording's, and not the rounded ones scaled up.

@@ -22,7 +22,10 @@ spec fn frames_in(sections: [Section]) -> Int {
 
 spec fn Section.text(self, settings: Settings) -> [u8] {
   frames = @stretch.frames
-  findings = @heading() + @rates + drop_lines(frames, @done, frames.size)
+  findings = @heading()
+    + @rates
+    + drop_lines(frames, @done, frames.size)
+    + halves_line(@stretch, @done, settings.show)
   match settings.show {
     :all => findings
       + "  times at {settings.new_ticks} ticks a second:\n".bytes
@@ -50,6 +53,27 @@ spec fn drop_lines(frames: [Frame], done: Int, count: Int) -> [u8] {
   empty = frames[count - 1].slot - frames[count - 2].slot - 1
   if empty <= 0 { return earlier }
   earlier + "  likely dropped: {empty} before frame {done + count}\n".bytes
+}
+
+// A line about the frames that are exactly half a tick after their timestamps, if there are any.
+spec fn halves_line(stretch: Stretch, done: Int, show: Show) -> [u8] {
+  clock = stretch.timing.clock()
+  count = stretch.frames.count(frame => clock.is_half_after(frame.slot, frame.time))
+  if count == 0 { return [] }
+  start = "  halves rounded down: {count}".bytes
+  if show != :all { return start + ['\n'] }
+  noun = if count == 1 { " (frame ".bytes } else { " (frames ".bytes }
+  start + noun + half_numbers(stretch, done, stretch.frames.size) + [')', '\n']
+}
+
+// The numbers of those that are among the first `count` frames, in order, with commas between.
+spec fn half_numbers(stretch: Stretch, done: Int, count: Int) -> [u8] {
+  if not 1 <= count <= stretch.frames.size { return [] }
+  earlier = half_numbers(stretch, done, count - 1)
+  frame = stretch.frames[count - 1]
+  if not stretch.timing.clock().is_half_after(frame.slot, frame.time) { return earlier }
+  if earlier.is_empty() { return signed_decimal(done + count) }
+  earlier + ", ".bytes + signed_decimal(done + count)
 }
 
 // A line for each frame, with its new time.

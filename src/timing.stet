@@ -54,6 +54,18 @@ fn Timing.error(self, frame: Frame) -> i128 {
   2 * @drift(frame) - @shift
 }
 
+// Whether a frame's exact time is half a tick after its timestamp.
+pub fn Timing.is_rounded_down(self, frame: Frame) -> Bool {
+  proved require @clock().stamps(frame.slot, frame.time, :either)
+  claim result == @clock().is_half_after(frame.slot, frame.time)
+
+  // That tells what the timestamp was: a tick less than halves going up would give, or else the
+  // same.
+  claim @clock().stamps(frame.slot, frame.time + if result { 1 } else { 0 }, :up)
+
+  @error(frame) == -@rate.frames
+}
+
 // Finds an offset with which the rate gives back every frame's timestamp, if there is one.
 pub fn fit(
   frames: [Frame],
