@@ -12,11 +12,16 @@ STANDARD = sorted(
 )
 
 
-def narrowed(periods, frames, slot, time):
-    """The open range of periods that's left with one more frame, or None."""
+def is_within(less, more, either):
+    """The very end of a range only fits if halves go either way."""
+    return less <= more if either else less < more
+
+
+def narrowed(periods, frames, slot, time, either):
+    """The range of periods that's left with one more frame, or None."""
     low = max([periods[0]] + [Fraction(time - t - 1, slot - s) for s, t in frames])
     high = min([periods[1]] + [Fraction(time - t + 1, slot - s) for s, t in frames])
-    return (low, high) if low < high else None
+    return (low, high) if high > 0 and is_within(low, high, either) else None
 
 
 def is_likely(frames, coming, slot):
@@ -27,11 +32,11 @@ def is_likely(frames, coming, slot):
     return not steps or any(abs(step - average) <= average / 2 for step in steps)
 
 
-def first_stretch(times):
+def first_stretch(times, either):
     frames, periods = [(0, times[0])], (0, math.inf)
     for at in range(1, len(times)):
         slot = frames[-1][0] + 1
-        while not (left := narrowed(periods, frames, slot, times[at])):
+        while not (left := narrowed(periods, frames, slot, times[at], either)):
             slot += 1
             if not is_likely(frames, times[at:], slot):
                 return frames, periods
@@ -39,18 +44,24 @@ def first_stretch(times):
     return frames, periods
 
 
-def simplest(low, high):
+def simplest(low, high, either):
     whole = math.floor(low)
-    if whole + 1 < high:
-        return Fraction(whole + 1)
-    return whole + 1 / simplest(1 / (high - whole), 1 / (low - whole) if low > whole else math.inf)
+    for rate in (whole, whole + 1):
+        if is_within(low, rate, either) and is_within(rate, high, either):
+            return Fraction(rate)
+    rest = simplest(1 / (high - whole), 1 / (low - whole) if low > whole else math.inf, either)
+    return whole + 1 / rest
 
 
-def offset(frames, period):
+def offset(frames, period, either):
     """Of the offsets that fit and put some frame on a tick, the nearest to the first timestamp."""
     starts, step = [time - slot * period for slot, time in frames], period.denominator
     least = math.ceil((max(starts) - HALF) * step)
     most = math.ceil((min(starts) + HALF) * step) - 1
+    if either:
+        most = math.floor((min(starts) + HALF) * step)
+        if max(starts) - HALF == min(starts) + HALF:
+            return min(starts) + HALF  # It's the only one.
     assert least <= most
     return Fraction(min(max(frames[0][1] * step, least), most), step)
 
@@ -63,48 +74,58 @@ def rounded(number):
     return math.floor(number + HALF)
 
 
-def clock_texts(frames, ticks, rate):
+def clock_texts(frames, ticks, rate, either):
     first = frames[0][1]
-    shift = offset(frames, ticks / rate) - first
+    shift = offset(frames, ticks / rate, either) - first
     return (
         f"{rate} fps" + (f" ({decimal(rate, rounded)})" if rate.denominator > 1 else ""),
         f"{first} {'-' if shift < 0 else '+'} {abs(shift)} ticks" if shift else f"{first} ticks",
     )
 
 
-def report(times, ticks, new_ticks):
+def report(times, ticks, new_ticks, show, either):
     """Yields each line, with the value of --show that has it besides `all`."""
     done = number = 0
     while done < len(times):
-        frames, (shortest, longest) = first_stretch(times[done:])
+        frames, (shortest, longest) = first_stretch(times[done:], either)
         number += 1
         moments = [Fraction(times[done])]
         if len(frames) == 1:
             lines = [f"stretch {number}: frame {done + 1} alone, at tick {times[done]}"]
         else:
             low, high = ticks / longest, ticks / shortest if shortest else math.inf
-            rate = simplest(low, high)
-            moments = [offset(frames, ticks / rate) + slot * ticks / rate for slot, _ in frames]
-            span = f"{decimal(low, math.floor)} to {decimal(high, math.ceil)}" if shortest else None
+            rate = simplest(low, high, either)
+            start = offset(frames, ticks / rate, either)
+            moments = [start + slot * ticks / rate for slot, _ in frames]
+            lowest = decimal(low, math.floor)
+            if shortest:
+                span = f"{lowest} to {decimal(high, math.ceil)} fps"
+            else:
+                span = f"{lowest} fps or more" if either else f"above {lowest} fps"
             lines = [
                 f"stretch {number}: frames {done + 1} to {done + len(frames)}, "
                 f"ticks {frames[0][1]} to {frames[-1][1]}",
-                "  rate: %s\n  offset: %s" % clock_texts(frames, ticks, rate),
-                f"  possible rates: {span or 'above ' + decimal(low, math.floor)} fps",
+                "  rate: %s\n  offset: %s" % clock_texts(frames, ticks, rate, either),
+                f"  possible rates: {span}",
             ]
             for other in STANDARD:
-                if low < other < high and other != rate:
-                    lines.append("  also fits: %s, offset %s" % clock_texts(frames, ticks, other))
+                if is_within(low, other, either) and is_within(other, high, either) and other != rate:
+                    texts = clock_texts(frames, ticks, other, either)
+                    lines.append("  also fits: %s, offset %s" % texts)
             for at in range(1, len(frames)):
                 if dropped := frames[at][0] - frames[at - 1][0] - 1:
                     lines.append(f"  likely dropped: {dropped} before frame {done + at + 1}")
+            down = [at + 1 for at, moment in enumerate(moments, done) if moment == times[at] + HALF]
+            if down:
+                listed = f" (frame{'s' * (len(down) > 1)} {', '.join(map(str, down))})"
+                lines.append(f"  halves rounded down: {len(down)}{listed * (show == 'all')}")
         yield from (("stretches", line) for line in lines)
         yield "all", f"  times at {new_ticks} ticks a second:"
         yield from (("times", f"    {rounded(moment * new_ticks / ticks)}") for moment in moments)
         done += len(frames)
 
 
-def make_clip(rng, ticks):
+def make_clip(rng, ticks, either):
     """A few recordings end to end, with frames that are lost, late or repeated."""
     times = []
     for _ in range(rng.randint(1, 3)):
@@ -116,24 +137,28 @@ def make_clip(rng, ticks):
         for n in range(rng.randint(1, 30)):
             if rng.random() >= losses:
                 time = rounded(start + n * period) + (rng.random() < 0.02)
+                if either and (start + n * period) % 1 == HALF:
+                    time -= rng.randrange(2)
                 times += [time] * (1 + (rng.random() < 0.02))
     return [time for time in times if abs(time) <= MAX_TIME] or [0]
 
 
 rng, seen = random.Random(1), ""
-for _ in range(600):
+for either in [False] * 600 + [True] * 600:
     ticks, new_ticks = (rng.choice([1, 30, 1000, 1000, 90000, MAX_TICKS]) for _ in "ab")
-    clip, show = make_clip(rng, ticks), rng.choice(["all", "all", "stretches", "times"])
+    clip, show = make_clip(rng, ticks, either), rng.choice(["all", "all", "stretches", "times"])
     expected = "".join(
         (line.strip() if show == "times" else line) + "\n"
-        for part, line in report(clip, ticks, new_ticks)
+        for part, line in report(clip, ticks, new_ticks, show, either)
         if show in ("all", part)
     )
     command = [os.environ["PROGRAM"], "-t", str(ticks), "-n", str(new_ticks), "-s", show]
+    command += ["--halves", "either"] * either
     actual = subprocess.check_output(command, input="\n".join(map(str, clip)), text=True)
     assert actual == expected, f"{command[1:]} on {clip} gave\n{actual}and not\n{expected}"
     seen += expected
 
 # The clips have to reach every kind of line.
-for words in ["alone", "above", "likely dropped", " + ", " - "] + [f"fits: {r} " for r in STANDARD]:
+kinds = ["alone", "above", "or more", "likely dropped", " + ", " - ", "(frame ", "(frames ", "down: 1\n"]
+for words in kinds + [f"fits: {r} " for r in STANDARD]:
     assert words in seen, words
