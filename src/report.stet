@@ -81,11 +81,7 @@ fn write_section(
   }
 
   if settings.show != :times {
-    pending.extend(heading(stretch.frames, number, done))
-    pending.extend(rates)
-    write_drops(edit pending, stretch.frames, done)
-    if stretch.halves == :either { write_halves(edit pending, stretch, done, settings.show) }
-    print_if_full(edit pending)
+    write_findings(edit pending, stretch, number, done, rates, settings.show)
   }
 
   match settings.show {
@@ -96,6 +92,31 @@ fn write_section(
     :stretches => {}
     :times => write_times(edit pending, stretch, settings.new_ticks, "")
   }
+}
+
+fn write_findings(
+  edit pending: List<u8>,
+  stretch: Stretch,
+  number: Size,
+  done: Size,
+  rates: Str,
+  show: Show,
+) {
+  claim if succeeds {
+    has_written(pending, old pending + Section { stretch, number, done, rates }.findings(show))
+  }
+
+  pending.extend(heading(stretch.frames, number, done))
+  pending.extend(rates)
+  write_drops(edit pending, stretch.frames, done)
+  spec before_halves = old pending
+    + Section { stretch, number, done, rates }.heading()
+    + rates.bytes
+    + drop_lines(stretch.frames, done, stretch.frames.size)
+  prove has_written(pending, before_halves)
+  write_halves(edit pending, stretch, done, show)
+  prove has_written(pending, before_halves + halves_line(stretch, done, show))
+  print_if_full(edit pending)
 }
 
 // Stretches and frames are numbered from 1, and only the frames that are in the input count.
@@ -132,6 +153,8 @@ fn write_halves(edit pending: List<u8>, stretch: Stretch, done: Size, show: Show
   claim if succeeds {
     has_written(pending, old pending + halves_line(stretch, done, show))
   }
+
+  if stretch.halves == :up { return }  // There are none, so don't spend time looking.
 
   count = stretch.frames.count(frame => stretch.timing.is_rounded_down(frame))
   if count == 0 { return }

@@ -22,10 +22,7 @@ spec fn frames_in(sections: [Section]) -> Int {
 
 spec fn Section.text(self, settings: Settings) -> [u8] {
   frames = @stretch.frames
-  findings = @heading()
-    + @rates
-    + drop_lines(frames, @done, frames.size)
-    + halves_line(@stretch, @done, settings.show)
+  findings = @findings(settings.show)
   match settings.show {
     :all => findings
       + "  times at {settings.new_ticks} ticks a second:\n".bytes
@@ -33,6 +30,12 @@ spec fn Section.text(self, settings: Settings) -> [u8] {
     :stretches => findings
     :times => time_lines(@stretch.timing, frames, settings.new_ticks, "")
   }
+}
+
+// All that comes before its new times.
+spec fn Section.findings(self, show: Show) -> [u8] {
+  frames = @stretch.frames
+  @heading() + @rates + drop_lines(frames, @done, frames.size) + halves_line(@stretch, @done, show)
 }
 
 spec fn Section.heading(self) -> [u8] {
