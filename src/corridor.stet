@@ -77,10 +77,10 @@ fn Limit.excludes(self, frame: Frame, halves: Halves) -> Bool {
   proved require @from.slot < @to.slot < frame.slot
 
   needed = Slope { rise: @side.rise(@to, frame) - 1, run: frame.slot - @to.slot }
-  match halves {
-    :up => not needed.is_below(@slope())
-    :either => @slope().is_below(needed)
-  }
+  if needed.is_below(@slope()) { return false }
+
+  // It may just touch the gate, which is enough if halves go either way.
+  halves == :up or @slope().is_below(needed)
 }
 
 // Lowers the limit if its line passes above a later frame's gate, and returns whether it did.
@@ -187,7 +187,7 @@ pub fn Corridor.last(self) -> Frame { @frames[@frames.size - 1] }
 pub fn Corridor.into_frames(take self) -> List<Frame> { take @frames }
 
 // Whether a steady clock could have stamped this frame too.
-pub fn Corridor.admits(self, frame: Frame) -> Bool {
+pub inline fn Corridor.admits(self, frame: Frame) -> Bool {
   require frame.slot > @last().slot
   claim if result {
     @halves.is_within(@upper.line().height(frame), 0)

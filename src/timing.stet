@@ -149,7 +149,9 @@ pub fn Timing.retime(self, frame: Frame, new_ticks_per_second: TicksPerSecond) -
 
   // The exact time in parts is too large to scale, so the timestamp and its error are scaled apart.
   // Rounding the error down first can't change the answer, as all that's added to it is whole.
-  correction = (-@error(frame) * new_ticks_per_second).floor_div(@rate.frames)
+  // The error's two terms are scaled one by one, which is quicker than calling `error`.
+  early = i128(@shift) * new_ticks_per_second - @drift(frame) * (2 * new_ticks_per_second)
+  correction = early.floor_div(@rate.frames)
   scaled = i128(frame.time) * (2 * new_ticks_per_second) + correction
 
   // So `scaled` is twice the exact time in new ticks, times `ticks_per_second`, rounded down.
