@@ -294,7 +294,6 @@ pub fn Corridor.rates(self, ticks_per_second: TicksPerSecond) -> Range {
   claim every rate: Ratio {
     if result.holds(rate) { fits(@frames, rate, ticks_per_second, @halves) }
   } by {
-    prove rate.numerator > 0
     between_limits(self, ticks_per_second * rate.denominator, rate.numerator)
     fitting_is_keeping_period(@frames, rate, ticks_per_second, @halves)
   }
@@ -304,11 +303,6 @@ pub fn Corridor.rates(self, ticks_per_second: TicksPerSecond) -> Range {
 
   // The two limits never cross, and only meet if they fit, so the range isn't empty.
   prove @halves.is_within(-shortest.rise * longest.run, longest.rise * shortest.run)
-  proof mul_monotonic(
-    -shortest.rise * longest.run + if @halves == :up { 1 } else { 0 },
-    longest.rise * shortest.run,
-    ticks_per_second,
-  )
   Range {
     low: Fraction(ticks_per_second * longest.run, longest.rise),
     high: if shortest.rise < 0 {

@@ -305,8 +305,6 @@ proof fn one_side_is_exact(
   claim now.to == if was.floor().height(frame) > 0 { frame } else { was.to }
 
   if was.floor().height(frame) > 0 { tightening_meets_gates(was, tight, other, frames, frame) }
-  prove tight.meets_gates(frames + [frame]) and tight.line().height(frame) <= 0
-  prove tight.line().is_over(frames)
   corner_keeps_hull(
     tight.hull.items(),
     now.hull.items(),

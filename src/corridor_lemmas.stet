@@ -69,26 +69,4 @@ proof fn rate_is_within(
   )
 
   period_is_within(clock, from, to.slot, to.time, halves)
-  spec ticks = to.time - from.time
-  spec slots = to.slot - from.slot
-  prove rate.numerator > 0
-  same_order(halves, slots * clock.period, (ticks + 1) * clock.scale, rate.numerator)
-  same_order(
-    halves,
-    ticks_per_second * slots * rate.denominator,
-    rate.numerator * (ticks + 1),
-    clock.scale,
-  )
-  same_order(halves, (ticks - 1) * clock.scale, slots * clock.period, rate.numerator)
-  same_order(
-    halves,
-    rate.numerator * (ticks - 1),
-    ticks_per_second * slots * rate.denominator,
-    clock.scale,
-  )
-}
-
-proof fn same_order(halves: Halves, amount: Int, limit: Int, factor: Int) {
-  require factor > 0
-  claim halves.is_within(amount * factor, limit * factor) == halves.is_within(amount, limit)
 }

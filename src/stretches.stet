@@ -137,7 +137,12 @@ pub fn first_stretch(times: [Time], ticks_per_second: TicksPerSecond, halves: Ha
       frame = corridor.place(times[at], latest) else break
     }
 
+    // Adding it leaves the earlier frames, and so the reasons for their drops, as they were.
+    spec earlier = corridor.frames
+    prove frame.slot == earlier[at - 1].slot + 1
+      or drops.is_likely(earlier, times[at..], frame.slot)
     corridor.add(frame)
+    prove every i in 1..=at { corridor.frames[..i] == earlier[..i] }
   }
 
   rates = corridor.rates(ticks_per_second)

@@ -47,13 +47,6 @@ fn Timing.drift(self, frame: Frame) -> i128 {
   stamped - i128(frame.slot * @ticks_per_second) * @rate.seconds
 }
 
-// How many half parts a frame's timestamp is later than its exact time.
-fn Timing.error(self, frame: Frame) -> i128 {
-  proved require @clock().stamps(frame.slot, frame.time, :either)
-
-  2 * @drift(frame) - @shift
-}
-
 // Whether a frame's exact time is half a tick after its timestamp.
 pub fn Timing.is_rounded_down(self, frame: Frame) -> Bool {
   proved require @clock().stamps(frame.slot, frame.time, :either)
@@ -63,7 +56,7 @@ pub fn Timing.is_rounded_down(self, frame: Frame) -> Bool {
   // same.
   claim @clock().stamps(frame.slot, frame.time + if result { 1 } else { 0 }, :up)
 
-  @error(frame) == -@rate.frames
+  @shift - 2 * @drift(frame) == @rate.frames
 }
 
 // Finds an offset with which the rate gives back every frame's timestamp, if there is one.
@@ -149,14 +142,12 @@ pub fn Timing.retime(self, frame: Frame, new_ticks_per_second: TicksPerSecond) -
 
   // The exact time in parts is too large to scale, so the timestamp and its error are scaled apart.
   // Rounding the error down first can't change the answer, as all that's added to it is whole.
-  // The error's two terms are scaled one by one, which is quicker than calling `error`.
   early = i128(@shift) * new_ticks_per_second - @drift(frame) * (2 * new_ticks_per_second)
   correction = early.floor_div(@rate.frames)
   scaled = i128(frame.time) * (2 * new_ticks_per_second) + correction
 
   // So `scaled` is twice the exact time in new ticks, times `ticks_per_second`, rounded down.
   spec exact = (@clock().start + frame.slot * @clock().period) * new_ticks_per_second
-  prove exact == (2 * frame.time * @rate.frames - @error(frame)) * new_ticks_per_second
   prove scaled * @rate.frames <= exact < (scaled + 1) * @rate.frames
   proof rounding_down_first(exact, 2 * @rate.frames, @ticks_per_second, scaled)
   (scaled + @ticks_per_second).floor_div(2 * @ticks_per_second)
@@ -179,7 +170,4 @@ proof fn rounding_down_first(exact: Int, parts: Int, second: Int, scaled: Int) {
   spec rounded = (scaled + second).floor_div(2 * second)
   claim rounds_to(exact, parts * second, rounded)
   claim rounded == (2 * exact + parts * second).floor_div(2 * parts * second)
-
-  mul_monotonic(2 * rounded * second - second, scaled, parts)
-  mul_monotonic(scaled + 1, 2 * rounded * second + second, parts)
 }
