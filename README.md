@@ -37,14 +37,16 @@ are skipped.
 | `-t`, `--ticks N` | The input's ticks in a second | 1000 |
 | `-n`, `--new-ticks N` | The new clock's ticks in a second | 90000 |
 | `-s`, `--show NAME` | `stretches` leaves out the new times, and `times` prints only those, one for each input frame | `all` |
+| `--halves NAME` | Which way the timestamps' halves were rounded: `up`, or `either` way | `up` |
 
 It exits with 1 for bad timestamps, 2 for a bad option or a file that it can't read, and 3 if the
 report couldn't be written. If its reader stops early, as `head` does, it exits quietly with 141.
 
 ## Reading the report
 The frame that's n periods into a stretch, counting dropped ones, is at `offset + n * ticks / rate`.
-Rounding that to the nearest tick, with halves going up, gives its timestamp. Frames are numbered
-from 1, as they come in the input.
+Rounding that to the nearest tick, with halves going up, gives its timestamp, except that a half goes
+down at any frames that `halves rounded down` lists. Frames are numbered from 1, as they come in the
+input.
 
 `rate` is the fraction with the smallest denominator that fits, and the new times follow it. That's
 only as exact as the clip is long: millisecond timestamps take 12 minutes to single out 24000/1001,
@@ -57,23 +59,44 @@ timestamps. `possible rates` is rounded outward.
       offset: 0 ticks
       possible rates: 23.976022 to 23.976026 fps
 
-Times whose halves went to the even tick, as with Python's `round`, don't count as steady. At a rate
-such as 24000/1001 they come out as many short stretches, with rates that are slightly off. So can
-times that were worked out in floating point, which pushes halves either way. If you make the
-timestamps yourself, use exact arithmetic, and round halves up or everything down.
+## When to use `--halves either`
+Use it if the timestamps' halves may not all have gone up: if they went to the even tick, as with
+Python's `round`, or away from zero, or if the times were worked out in floating point. The sign is a
+clip that should be steady, and comes out as many short stretches with rates that are slightly off.
+With `either`, a timestamp fits if it's at most half a tick from its frame's exact time, on either
+side. Without it, this clip is 208 stretches:
 
-A drop needs a clock to be measured against. One that comes straight after a stretch's first frame
-shows as a stretch of two slow frames, and if a tick is about as long as a frame, a slightly slower
-rate may explain the gap. NOTES.md says which gaps count as drops.
+    $ awk 'BEGIN { for (n = 0; n < 18000; n++) printf "%.0f\n", n / (24000 / 1001) * 1000 }' | tmp/framerate --halves either -s stretches
+    stretch 1: frames 1 to 18000, ticks 0 to 750708
+      rate: 24000/1001 fps (23.976024)
+      offset: 0 ticks
+      possible rates: 23.976023 to 23.976024 fps
+      halves rounded down: 543
+
+The last line counts the frames that the stretch's rate and offset put exactly half a tick after their
+timestamps. The full report lists them too, as in `halves rounded down: 2 (frames 4, 15)`. New times
+still round halves up.
 
 ## Limits
+With `--halves either`, a timestamp that's really one tick late can pass for a half. `0 40 81 120 160`
+is one stretch at 25 fps, with an offset of half a tick and four halves rounded down.
+
+A slower rate that fits with nothing dropped wins over a drop. So if a tick is about as long as a
+frame, a drop can be missed: `0 1 2 3 5 6 7` at 25 ticks a second is 19 fps. And any two frames in
+order fit some rate, so a drop straight after a stretch's first frame shows as a stretch of two slow
+frames: `0 67 100 167 200 267` comes out in pairs at 15 fps. NOTES.md says which gaps count as drops.
+
+A new time is never held back or clamped. It may step back at a repeated timestamp: in
+`0 33 67 100 133 133 166 200`, the two 133s become 12000 and 11970. A first time of 0 may fall just
+below zero, as in the first example.
+
 Times go from -4e18 to 4e18, a second has up to 4,294,967,295 ticks, and a clip has up to 500 million
 frames. That keeps every product within 128 bits, and nothing uses floating point. Ten million steady
 frames, or 116 hours of film, take under a second and 240 MB. 500 million take a minute and 12 GB.
 
 ## What's proved
 For each stretch, and against every steady clock with a fractional rate and offset whose times are
-rounded to the nearest tick, with halves going up:
+rounded to the nearest tick, with halves going up, or with `--halves either` each going either way:
 - Its rate and offset give back every one of its timestamps.
 - It ends only if no steady clock could include the next frame, either directly or after any number
   of drops that NOTES.md calls likely.
@@ -88,6 +111,9 @@ rounded to the nearest tick, with halves going up:
 For the report, down to the bytes that are printed:
 - Every frame is in exactly one stretch, in order. The headings and the lines about drops say so,
   with the right numbers.
+- The line about halves counts just the frames that are exactly half a tick after their timestamps,
+  and the full report lists them in order. Rounding halves down at those frames, and up at the rest,
+  gives back every timestamp. If there are none, as with `up`, there's no line.
 - Unless the times are left out, each frame gets exactly one new time. That's its exact time at its
   stretch's rate and offset, rounded once to the new clock.
 - A line of input adds the number that's on it, or is blank or a comment, or is refused. It's only
@@ -112,6 +138,7 @@ overflow after 2^63 of them, and the library code that reads the options and the
 test/model.py works out whole reports with Python's fractions and compares them byte for byte, and
 test/exact.py checks the rules on the printed numbers. Other tests compare the search with a plain one
 that tries every pair of frames. slow/largest_clip.sh runs 500 million frames, and is run by hand.
+Each of these tries both settings of `--halves`.
 
 ## The code
 | In src/ | |
@@ -122,6 +149,6 @@ that tries every pair of frames. slow/largest_clip.sh runs 500 million frames, a
 | fraction.stet | Finds the simplest fraction in a range |
 | timing.stet | Finds a rate's offset, and the new times |
 | drops.stet | Judges which gaps are likely to be drops, and states that rule for the claims |
-| frames.stet, steady.stet, steady_lemmas.stet | The limits, and what the claims mean by a steady clock |
+| frames.stet, steady.stet, steady_lemmas.stet | The limits, the ways of rounding halves, and what the claims mean by a steady clock |
 | timestamps.stet, report.stet, main.stet | The input, the output and the command line |
 | report_layout.stet | What the claims say that a report is made of |
