@@ -22,6 +22,17 @@ go either way, so a timestamp fits if it's at most half a tick off, and nothing 
 7. A clip that kept one steady clock and lost nothing is one stretch with no drops. With `either`,
    that's so whichever way each of its halves went.
 
+A timeline's frames are *places*, 1/RATE seconds apart. The first frame goes at the first place, which
+stands for its timestamp. A frame whose timestamp goes backward takes the next place after the previous
+frame's, and from then on places are counted from that place and that timestamp.
+
+8. Sound stays in sync, however long the clip: counted in that way, no frame's place is further from
+   its timestamp than 0.7 of a place plus half a tick.
+9. An edit list's lines cover every place once, in order, each with the right timecode. Every frame is
+   played once, in order, or counted as skipped.
+10. A clip that kept RATE, at a tick or more a frame, and lost nothing, is one `play` line of all its
+    frames.
+
 ## Other rules
 - If several whole rates fit, the lowest is chosen.
 - With `either`, a rate or an offset at the very end of its range fits, and may be chosen. There may
@@ -40,3 +51,14 @@ go either way, so a timestamp fits if it's at most half a tick off, and nothing 
   offset that fits may put no frame on a tick, and then it's chosen.
 - The new clock is a number of ticks a second, and not another frame rate. Each frame keeps its moment.
 - Times that were always rounded down, or always up, fit with an offset that's half a tick away.
+- On a timeline, stretches and likely drops are the report's. A stretch's exact times follow RATE if it
+  fits, or else the lowest standard rate that fits, or else its own, with the offset that the report
+  gives for that rate. A lone frame's exact time is its timestamp.
+- A frame that isn't the first, and doesn't go backward, goes one place after the previous frame, plus
+  any likely drops between them, if that's at most 0.7 of a place from its exact time. Otherwise it goes
+  to the nearest place, with halves going up, but never before the previous frame's.
+- Where frames share a place, the last is shown and the others are skipped. An empty place holds the
+  frame before it. The timeline ends at the last frame's place.
+- A rate or a start has to be written just as it would be printed, apart from the three rates' short
+  names. So `25/1`, `119.88`, `1:00:00:00` and `00:00:00:005` are bad options.
+- `-n` and `-s` make no difference to an edit list, but a bad value for either is still refused.
