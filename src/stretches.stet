@@ -165,8 +165,8 @@ fn with_simplest_rate(
   Stretch { frames, rates, timing, halves }
 }
 
-// The rates that cameras and broadcasts use, as (frames, seconds).
-const standard_rates: List<(Int, u64)> = [
+// The rates that cameras and broadcasts use, as (frames, seconds), from the lowest up.
+pub const standard_rates: List<(Int, u64)> = [
   (24000, 1001),
   (24, 1),
   (25, 1),
