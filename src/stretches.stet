@@ -206,7 +206,23 @@ pub fn Stretch.standard_alternatives(self) -> List<Timing> {
 
   standard_rates.filter_map(((frames, seconds)) => {
     rate = Rate { frames, seconds }
-    if rate == @timing.rate or not @rates.has(rate.fraction()) { return none }
-    fit(@frames, @timing.ticks_per_second, rate, @halves)
+    if rate == @timing.rate { none } else { @timing_at(rate) }
   })
+}
+
+// Returns the timing at `preferred` if that rate fits, or else at the lowest standard rate that
+// does, or else the stretch's own.
+pub fn Stretch.timing_preferring(self, preferred: Rate) -> Timing {
+  if @timing_at(preferred) is some(timing) { return timing }
+  for (frames, seconds) in standard_rates {
+    if @timing_at(Rate { frames, seconds }) is some(timing) { return timing }
+  }
+
+  @timing
+}
+
+// Returns the timing that the report gives for a rate, if that rate fits.
+fn Stretch.timing_at(self, rate: Rate) -> Timing? {
+  if not @rates.has(rate.fraction()) { return none }
+  fit(@frames, @timing.ticks_per_second, rate, @halves)
 }

@@ -185,3 +185,18 @@ test "stretches agree with the plain version" (seed: u64, coarse: Bool, halves: 
     }
   }
 }
+
+fn preferring(times: [Time], frames: Int, seconds: u64) -> Timing {
+  first_stretch(times, 1000, :up).timing_preferring(Rate { frames, seconds })
+}
+
+// Both 24 and 24000/1001 fit a few frames of film, and the stretch's own rate is 24.
+expect preferring(film(0, 4), 24, 1).rate == Rate { frames: 24, seconds: 1 }
+expect preferring(film(0, 4), 25, 1).rate == Rate { frames: 24000, seconds: 1001 }
+expect preferring([0, 100, 200], 25, 1).rate == Rate { frames: 10, seconds: 1 }
+
+// The offset is the report's, and a lone frame has none.
+expect [preferring(film(1, 240), 25, 1)]
+  == first_stretch(film(1, 240), 1000, :up).standard_alternatives()
+
+expect preferring([7], 30000, 1001).shift == 0
