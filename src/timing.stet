@@ -153,6 +153,19 @@ pub fn Timing.retime(self, frame: Frame, new_ticks_per_second: TicksPerSecond) -
   (scaled + @ticks_per_second).floor_div(2 * @ticks_per_second)
 }
 
+// Returns how long after `since` a frame's exact time is, in `scale`ths of a tick, rounded down and
+// then rounded up. The frame has to be one that this timing gives back.
+pub fn Timing.elapsed(self, frame: Frame, since: Time, scale: u32) -> (i128, i128) {
+  proved require @clock().stamps(frame.slot, frame.time, :either)
+
+  // As in `retime`, the timestamp and its error are scaled apart.
+  error = (@shift - 2 * @drift(frame)) * scale
+  tick = 2 * i128(@rate.frames)
+  correction = error.floor_div(tick)
+  down = i128(frame.time - since) * scale + correction
+  (down, if correction * tick == error { down } else { down + 1 })
+}
+
 // A difference of multiples of `grain` that's less than a tick is a whole grain less.
 proof fn gap_is_whole_grains(ticks: Int, tick: Int, seconds: Int, second: Int, grain: Int) {
   require grain > 0, tick % grain == 0, second % grain == 0

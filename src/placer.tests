@@ -1,0 +1,69 @@
+import ./clips { recording }
+import ./frames { max_time }
+import ./stretches { standard_rates }
+
+fn places(
+  rate: Str,
+  times: [Time],
+  ticks: TicksPerSecond = 1000,
+  halves: Halves = :up,
+) -> List<i128> {
+  settings = Settings {
+    rate: TimelineRate.read(rate) else panic("that isn't a rate"),
+    ticks,
+    halves,
+  }
+
+  var placer = Placer(times, settings), found: List<i128> = [placer.place]
+  for _ in 1..times.size {
+    placer.advance(times)
+    found.push(placer.place)
+  }
+
+  found
+}
+
+expect places("25", [7]) == [0]
+
+// A likely drop leaves its place empty, and a repeated timestamp shares one.
+expect places("25", [0, 40, 80, 160, 200, 200]) == [0, 1, 2, 4, 5, 5]
+
+// A frame stays in step until it's more than 0.7 of a place out, on either side.
+expect places("25", [0, 6800], 100_000) == [0, 1]
+expect places("25", [0, 6801], 100_000) == [0, 2]
+expect places("25", [0, 1200], 100_000) == [0, 1]
+expect places("25", [0, 1199], 100_000) == [0, 0]
+
+// Out of step, a half goes up.
+expect places("25", [0, 10_000], 100_000) == [0, 3]
+expect places("25", [0, 9999], 100_000) == [0, 2]
+
+// The third frame is nearest to place 0, but the second has already left it.
+expect places("25", [0, 1200, 1300], 100_000) == [0, 1, 1]
+
+// After a time that goes backward, places are counted from that frame.
+expect places("25", [500, 540, 13, 53, 213]) == [0, 1, 2, 3, 7]
+
+test "places don't have to fit in 64 bits" {
+  span: i128 = 960_000_000_000_000_000_000
+  expect places("120", [-max_time, max_time, -max_time, max_time], 1)
+    == [0, span, span + 1, 2 * span + 1]
+}
+
+test "a clip that kept the timeline's rate stays in step" (halves: Halves, from: u16) {
+  for (frames, seconds) in standard_rates {
+    rate = TimelineRate { frames, seconds: Int(seconds) }
+    for ticks in [frames.ceil_div(rate.seconds), 1000, 90_000] {
+      times = recording(frames, rate.seconds, ticks, from, Int(from) + 50)
+      expect places(rate.text(), times, ticks, halves) == List.filled_by(50, n => i128(n))
+    }
+  }
+}
+
+test "a minute of shaky 29.97 footage stutters just twice at 30 fps" {
+  times = recording(30000, 1001, 1000, 0, 1798)
+  shaky = List<Time>.filled_by(times.size, n => times[n] + [0, 1, -1, 0, -1, 1, 1][n * n % 11 % 7])
+  found = places("30", shaky)
+  expect List.filled_by(found.size - 1, n => found[n + 1] - found[n]).filter(step => step != 1)
+    == [2, 2]
+}
