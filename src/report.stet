@@ -6,6 +6,7 @@ part report_layout
 import io
 import ./fraction { Range }
 import ./frames { Frame, Halves, TicksPerSecond, Time, max_frames }
+import ./output { has_written, print_if_full }
 import ./stretches { Stretch, first_stretch }
 import ./timing { Rate, Timing }
 
@@ -13,8 +14,6 @@ import ./timing { Rate, Timing }
 pub type Show = all | stretches | times
 
 pub data Settings { ticks: TicksPerSecond, new_ticks: TicksPerSecond, show: Show, halves: Halves }
-
-const chunk_bytes = 1 << 16
 
 // Prints the report. The result is only for claims, and has what it printed about each stretch.
 pub fn write(times: [Time], settings: Settings) -> ProofOnly<List<Section>> {
@@ -219,15 +218,6 @@ fn add_line(edit pending: List<u8>, indent: Str, time: i128) {
   }
 
   pending.push('\n')
-}
-
-fn print_if_full(edit pending: List<u8>) {
-  claim if succeeds { has_written(pending, old pending) }
-
-  if pending.size >= chunk_bytes {
-    io.write_stdout(pending)
-    pending.clear()
-  }
 }
 
 // A frame on its own has no rate to speak of.

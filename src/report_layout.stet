@@ -1,11 +1,6 @@
 // What a report is made of. Only claims use this.
 part of report
 
-// Whether this is what has been printed, followed by what's waiting to be.
-spec fn has_written(pending: [u8], text: [u8]) -> Bool {
-  io.printed() is some(printed) and printed + pending == text
-}
-
 // One stretch's part of the report. `done` frames of the clip come before it, and `rates` has its
 // lines about rates and offsets.
 pub spec data Section { stretch: Stretch, number: Int, done: Int, rates: [u8] }
