@@ -4,8 +4,11 @@ must be proved
 
 import cli
 import io
+import ./edit_list
 import ./frames { Halves, TicksPerSecond, Time }
 import ./report
+import ./timecode { Labels, Timecode, midnight }
+import ./timeline_rate { TimelineRate }
 import ./timestamps
 
 // Recovers the exact frame rate behind rounded timestamps, and marks where it changes.
@@ -16,27 +19,40 @@ data Options {
   new_ticks: TicksPerSecond = 90_000,  // the new clock's ticks in a second
   show: report.Show = :all,            // what to print
   halves: Halves = :up,                // which way half a tick was rounded
-}
+  timeline: TimelineRate?,             // print an edit list for a timeline at this standard rate
+  start: Timecode?,                    // the timeline's first timecode (00:00:00:00 by default)
+} where start is none or timeline is not none, "--start needs --timeline"
 
 Options is cli.Cli {
   file as "FILE",
   ticks as "-t --ticks",
   new_ticks as "-n --new-ticks",
   show as "-s --show",
-  halves as "--halves"
+  halves as "--halves",
+  timeline as "--timeline RATE",
+  start as "--start TIMECODE"
 }
 
+fn Options.labels(self) -> Labels? { Labels(try @timeline, @start else midnight) }
+
 fn main() -> u8 {
-  // The report is printed at most once, and nothing else is but the help.
-  claim report.write.calls.size <= 1
-  claim never uses Stdout except [report.write, cli.read, cli.report]
+  // The report or the edit list is printed at most once, and nothing else is but the help.
+  claim report.write.calls.size + edit_list.write.calls.size <= 1
+  claim never uses Stdout except [report.write, edit_list.write, cli.read, cli.report]
 
-  // Once it has its options, it exits with 0 just when the whole report was written.
-  claim if result == 0 { report.write returned _ or cli.read failed _ }
-  claim if report.write returned _ { result == 0 }
+  // Once it has its options, it exits with 0 just when the whole of it was written.
+  claim if result == 0 {
+    report.write returned _ or edit_list.write returned _ or cli.read failed _
+  }
 
-  // There's no report on a clip that couldn't be read to its end, or that had a bad line.
+  claim if report.write returned _ or edit_list.write returned _ { result == 0 }
+
+  // There's neither for a clip that couldn't be read to its end, or that had a bad line.
   claim before report.write(_, _) {
+    io.Reader.each_line returned _ and timestamps.read_line never failed
+  }
+
+  claim before edit_list.write(_, _, _, _) {
     io.Reader.each_line returned _ and timestamps.read_line never failed
   }
 
@@ -47,10 +63,22 @@ fn main() -> u8 {
         and used.new_ticks == given.new_ticks
         and used.show == given.show
         and used.halves == given.halves
+        and given.timeline is none
+    }
+  }
+
+  // So does the edit list.
+  claim before edit_list.write(_, labels, ticks, halves) {
+    any cli.read<Options>(_) returned given {
+      given.timeline == labels.rate
+        and labels.start == (given.start else midnight)
+        and ticks == given.ticks
+        and halves == given.halves
     }
   }
 
   options = cli.read<Options>("framerate") catch e { return cli.report(e) }
+  timeline = options.labels() catch e { return io.report(2, "framerate: {e.message}") }
 
   // All the input is read first, so that a bad line can't leave half a report.
   var times = List<Time>(), line_number = 0
@@ -71,14 +99,18 @@ fn main() -> u8 {
 
   if times.is_empty() { return io.report(1, "framerate: there are no timestamps") }
 
-  settings = report.Settings {
-    ticks: options.ticks,
-    new_ticks: options.new_ticks,
-    show: options.show,
-    halves: options.halves,
-  }
-
-  _ = report.write(times, settings) catch e {
+  {
+    if timeline is some(labels) {
+      edit_list.write(times, labels, options.ticks, options.halves)
+    } else {
+      _ = report.write(times, report.Settings {
+        ticks: options.ticks,
+        new_ticks: options.new_ticks,
+        show: options.show,
+        halves: options.halves,
+      })
+    }
+  } catch e {
     // A reader such as `head` has had enough, so end quietly, as other commands do.
     if e.reason is :closed { return 141 }
     return io.report(3, "framerate: the report is incomplete: {e}")

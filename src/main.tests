@@ -212,3 +212,137 @@ test "halves go up unless the option says either, and it takes no other name" wi
     expect refused.exit_code == 2 and refused.stdout == "" and refused.stderr.contains("halves")
   })
 }
+
+test "film with a drop and a repeat has a hold and a skip" with scenarios {
+  expect_report(
+    "--timeline 23.976 --start 01:00:00:00",
+    "0 42 83 125 250 292 292 334 375",
+    """
+      01:00:00:00 play 1 to 4
+      01:00:00:04 hold 4 for 2
+      01:00:00:06 play 5
+      01:00:00:07 play 7 to 9
+      timeline at 24000/1001 fps: length 10, held 2, skipped 1
+
+      """,
+  )
+}
+
+test "film on a faster timeline is held, across a minute of drop-frame" with scenarios {
+  expect_report(
+    "--timeline 59.94 --start 00:00:59;52",
+    "0 42 83 125 167 209 250 292",
+    """
+      00:00:59;52 play 1
+      00:00:59;53 hold 1 for 2
+      00:00:59;55 play 2
+      00:00:59;56 hold 2 for 1
+      00:00:59;57 play 3
+      00:00:59;58 hold 3 for 2
+      00:01:00;04 play 4
+      00:01:00;05 hold 4 for 1
+      00:01:00;06 play 5
+      00:01:00;07 hold 5 for 2
+      00:01:00;09 play 6
+      00:01:00;10 hold 6 for 1
+      00:01:00;11 play 7
+      00:01:00;12 hold 7 for 2
+      00:01:00;14 play 8
+      timeline at 60000/1001 fps: length 19, held 11, skipped 0
+
+      """,
+  )
+}
+
+test "a faster clip skips every other frame, whatever -s and -n say" with scenarios {
+  expect_report(
+    "--timeline 30 -s times -n 1",
+    "0 16 34 49 68 83 101 116 134",
+    """
+      00:00:00:00 play 1
+      00:00:00:01 play 3
+      00:00:00:02 play 5
+      00:00:00:03 play 7
+      00:00:00:04 play 9
+      timeline at 30 fps: length 5, held 0, skipped 4
+
+      """,
+  )
+}
+
+test "a late frame stays in step, and a stray timestamp leaves a long hold" with scenarios {
+  expect_report(
+    "--timeline 25",
+    "0 40 80 148 188 228 272 312 352 9000000352",
+    """
+      00:00:00:00 play 1 to 6
+      00:00:00:06 hold 6 for 1
+      00:00:00:07 play 7 to 9
+      00:00:00:10 hold 9 for 224999999
+      04:00:00:09 play 10
+      timeline at 25 fps: length 225000010, held 225000000, skipped 0
+
+      """,
+  )
+}
+
+test "a clock that wraps plays on, and so does the timecode at midnight" with scenarios {
+  expect_report(
+    "--timeline 30000/1001 --start 23:59:59;27 -t 90000",
+    "8589928586 8589931589 0 3003 6006 12012 15015",
+    """
+      23:59:59;27 play 1 to 5
+      00:00:00;02 hold 5 for 1
+      00:00:00;03 play 6 to 7
+      timeline at 30000/1001 fps: length 8, held 1, skipped 0
+
+      """,
+  )
+}
+
+test "the timeline takes --ticks and --halves, and frames from 100 have three digits"
+    with scenarios {
+  expect_report(
+    "--timeline 120 --start 09:59:59:117 -t 180 --halves either",
+    "0 2 3 4 6 8 9 10 15 16",
+    """
+      09:59:59:117 play 1 to 8
+      10:00:00:05 hold 8 for 2
+      10:00:00:07 play 9 to 10
+      timeline at 120 fps: length 12, held 2, skipped 0
+
+      """,
+  )
+}
+
+test "an edit list can be made from a file, and needs a whole clip" with scenarios {
+  with_tool(() => {
+    expect run_command("--timeline 25 clip") == CommandResult {
+      stdout: "00:00:00:00 play 1 to 3\ntimeline at 25 fps: length 3, held 0, skipped 0\n",
+    }
+
+    for input in ["", "0\n40\nx\n"] {
+      expect run_command("--timeline 25", input: input) == run_command("", input: input)
+    }
+
+    expect run_command("--timeline 25 x") == run_command("x")
+  })
+}
+
+test "a bad rate or start is refused by name, before any input is read" with scenarios {
+  with_tool(() => {
+    for (args, name) in [
+      ("--timeline 26", "--timeline"),
+      ("--timeline 29.97 --start 00:01:00;01", "--start"),
+      ("--timeline 25 --start 00:00:00:25", "--start"),
+      ("--timeline 25 --start 24:00:00:00", "--start"),
+      ("--timeline 30 --start 00:00:00;00", "--start"),
+      ("--start 00:00:00:00", "--start"),
+    ] {
+      refused = run_command(args, input: "0\n40\n")
+      expect refused.exit_code == 2 and refused.stdout == ""
+      expect refused.stderr.starts_with("framerate: {name} ")
+      expect run_command(args, input: "x\n") == refused
+    }
+  })
+}

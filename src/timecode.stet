@@ -27,7 +27,7 @@ pub Timecode is Shown {
 const marks = ascii_set(":;")
 
 pub Timecode is FromText {
-  misfit = "a timecode, such as 01:00:00:00, or 01:00:00;00 for drop-frame"
+  misfit = "must be a timecode, such as 01:00:00:00, or 01:00:00;00 for drop-frame"
 
   fn read(text: Str) -> Timecode? {
     [hours, minutes, seconds, frames] = text.split_in(marks) else return none
@@ -46,13 +46,19 @@ pub Timecode is FromText {
 
 // Why a timeline can't start at a timecode.
 pub table BadStart | message: LogLine {
-  no_drop_frame    | "--start can only be drop-frame at 30000/1001 or 60000/1001 fps"
+  no_drop_frame    | "--start can only be drop-frame with --timeline 30000/1001 or 60000/1001"
   no_such_label    | "--start isn't a timecode that this timeline has"
 }
 
 // A timeline's labels. A second has `per_second` of them, but the first `left_out` are missing from
 // each minute that isn't a multiple of ten.
-pub type Labels { pub readonly start: Timecode, per_second: PerSecond, left_out: LeftOut }
+pub type Labels {
+  pub readonly rate: TimelineRate,
+  pub readonly start: Timecode,
+  per_second: PerSecond,
+  left_out: LeftOut,
+}
+
 type PerSecond = Int where 24 <= it <= 120
 type LeftOut = Int where 0 <= it <= 4
 
@@ -67,7 +73,7 @@ pub fn Labels.new(rate: TimelineRate, start: Timecode) -> Labels {
 
   lowest = if start.seconds == 0 and start.minutes % 10 != 0 { left_out } else { 0 }
   if not lowest <= start.frames < per_second { fail BadStart.no_such_label }
-  Labels { start, per_second, left_out }
+  Labels { rate, start, per_second, left_out }
 }
 
 // Returns a place's label. Places are numbered from 0.

@@ -19,7 +19,7 @@ pub TimelineRate is Shown {
 }
 
 pub TimelineRate is FromText {
-  misfit = "a standard rate, such as 25, 24000/1001 or 29.97"
+  misfit = "must be a standard rate, such as 25, 24000/1001 or 29.97"
 
   fn read(text: Str) -> TimelineRate? {
     exact = match text {
