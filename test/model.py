@@ -1,7 +1,8 @@
 #!/usr/bin/env python3
-# Works out whole reports from README.md and NOTES.md, slowly and with exact fractions, and compares
-# them with the program's, byte for byte. This covers the wording of numbers, which no claim does.
-import math, os, random, subprocess
+# Works out whole reports and edit lists from README.md and NOTES.md, slowly and with exact fractions,
+# and compares them with the program's, byte for byte. This covers the wording of numbers, which no
+# claim does.
+import itertools, math, os, random, subprocess
 from fractions import Fraction
 
 MAX_TIME, MAX_TICKS = 4 * 10**18, 2**32 - 1
@@ -125,6 +126,67 @@ def report(times, ticks, new_ticks, show, either):
         done += len(frames)
 
 
+def exact_times(times, ticks, rate, either):
+    """Yields each frame's exact time for a timeline, and the likely drops just before it."""
+    while times:
+        frames, (shortest, longest) = first_stretch(times, either)
+        if len(frames) == 1:
+            yield Fraction(times[0]), 0
+        else:
+            low, high = ticks / longest, ticks / shortest if shortest else math.inf
+            rates = [rate] + STANDARD + [simplest(low, high, either)]
+            chosen = next(r for r in rates if is_within(low, r, either) and is_within(r, high, either))
+            start, previous = offset(frames, ticks / chosen, either), -1
+            for slot, _ in frames:
+                yield start + slot * ticks / chosen, slot - previous - 1
+                previous = slot
+        times = times[len(frames) :]
+
+
+def find_places(times, ticks, rate, either):
+    places = []
+    for at, (moment, dropped) in enumerate(exact_times(times, ticks, rate, either)):
+        if at == 0 or times[at] < times[at - 1]:
+            place = origin = places[-1] + 1 if places else 0
+            since = times[at]
+        else:
+            exact = origin + (moment - since) * rate / ticks
+            place = places[-1] + 1 + dropped
+            if abs(place - exact) > Fraction(7, 10):
+                place = max(rounded(exact), places[-1])
+        assert abs(since + (place - origin) * ticks / rate - times[at]) <= 7 * ticks / rate / 10 + HALF
+        places.append(place)
+    return places
+
+
+def timecode(number, rate, mark):
+    """The label that has this many before it, found by counting off whole minutes."""
+    per_second = math.ceil(rate)
+    left_out = [per_second // 15 if mark == ";" and minute % 10 else 0 for minute in range(1440)]
+    number %= 1440 * 60 * per_second - sum(left_out)
+    for minute, missing in enumerate(left_out):
+        number += missing
+        if number < 60 * per_second:
+            second, frame = divmod(number, per_second)
+            return f"{minute // 60:02}:{minute % 60:02}:{second:02}{mark}{frame:02}"
+        number -= 60 * per_second
+
+
+def edit_list(times, ticks, rate, start, mark, either):
+    """Yields each line, for a timeline whose first label has `start` others before it."""
+    places = find_places(times, ticks, rate, either)
+    shown = {place: frame for frame, place in enumerate(places, 1)}
+    end = last = 0
+    for _, run in itertools.groupby(enumerate(shown.items()), lambda x: (x[1][0] - x[0], x[1][1] - x[0])):
+        run = [item for _, item in run]
+        place, first = run[0]
+        if place > end:
+            yield f"{timecode(start + end, rate, mark)} hold {last} for {place - end}"
+        end, last = place + len(run), run[-1][1]
+        yield f"{timecode(start + place, rate, mark)} play {first}" + f" to {last}" * (last > first)
+    yield f"timeline at {rate} fps: length {end}, held {end - len(shown)}, skipped {len(times) - len(shown)}"
+
+
 def make_clip(rng, ticks, either):
     """A few recordings end to end, with frames that are lost, late or repeated."""
     times = []
@@ -161,4 +223,21 @@ for either in [False] * 600 + [True] * 600:
 # The clips have to reach every kind of line.
 kinds = ["alone", "above", "or more", "likely dropped", " + ", " - ", "(frame ", "(frames ", "down: 1\n"]
 for words in kinds + [f"fits: {r} " for r in STANDARD]:
+    assert words in seen, words
+
+seen = ""
+for either in [False] * 400 + [True] * 400:
+    ticks = rng.choice([1, 30, 180, 1000, 1000, 90000, MAX_TICKS])
+    clip, rate, mark = make_clip(rng, ticks, either), rng.choice(STANDARD), rng.choice("::;")
+    if mark == ";":
+        rate = Fraction(rng.choice([30000, 60000]), 1001)
+    start = rng.choice([0, -5, 60 * math.ceil(rate) - 5, rng.randrange(10**7)])
+    expected = "".join(line + "\n" for line in edit_list(clip, ticks, rate, start, mark, either))
+    command = [os.environ["PROGRAM"], "-t", str(ticks), "--timeline", str(rate)]
+    command += ["--start", timecode(start, rate, mark)] + ["--halves", "either"] * either
+    actual = subprocess.check_output(command, input="\n".join(map(str, clip)), text=True)
+    assert actual == expected, f"{command[1:]} on {clip} gave\n{actual}and not\n{expected}"
+    seen += expected
+
+for words in [" to ", " hold ", "00:01:00;02", "00:01:00;04", ":119 ", "held 0, skipped 0"]:
     assert words in seen, words
