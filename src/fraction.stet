@@ -42,7 +42,8 @@ pub fn Fraction.is_below(self, other: Fraction) -> Bool {
   @numerator * other.denominator < other.numerator * @denominator
 }
 
-pub fn Range.has(self, fraction: Fraction) -> Bool {
+// This is inline because a report asks it about every standard rate for each stretch.
+pub inline fn Range.has(self, fraction: Fraction) -> Bool {
   proved require @is_usable(), fraction.is_small()
   claim result == @holds(fraction.ratio())
 

@@ -206,7 +206,8 @@ pub fn Stretch.standard_alternatives(self) -> List<Timing> {
 
   standard_rates.filter_map(((frames, seconds)) => {
     rate = Rate { frames, seconds }
-    if rate == @timing.rate { none } else { @timing_at(rate) }
+    if rate == @timing.rate or not @rates.has(rate.fraction()) { return none }
+    fit(@frames, @timing.ticks_per_second, rate, @halves)
   })
 }
 
