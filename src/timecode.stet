@@ -1,6 +1,8 @@
 // Labels a timeline's places with timecodes.
 must not panic
 
+part timecode_rules
+
 import ./timeline_rate { TimelineRate }
 
 pub data Timecode {
@@ -19,6 +21,8 @@ pub const midnight = Timecode { hours: 0, minutes: 0, seconds: 0, frames: 0, is_
 
 pub Timecode is Shown {
   fn text(self) -> Text {
+    claim result.bytes == @written()
+
     mark = if @is_drop_frame { ";" } else { ":" }
     "{@hours.zero_pad(2)}:{@minutes.zero_pad(2)}:{@seconds.zero_pad(2)}{mark}{@frames.zero_pad(2)}"
   }
@@ -30,6 +34,8 @@ pub Timecode is FromText {
   misfit = "must be a timecode, such as 01:00:00:00, or 01:00:00;00 for drop-frame"
 
   fn read(text: Str) -> Timecode? {
+    claim if result is some(timecode) { timecode.written() == text.bytes }
+
     [hours, minutes, seconds, frames] = text.split_in(marks) else return none
     timecode = Timecode {
       hours: try Hour.of(try hours.parse_digits(10)),
@@ -58,11 +64,17 @@ pub type Labels {
   per_second: PerSecond,
   left_out: LeftOut,
 }
+  claim @start.is_label_at(@rate)
+  claim (@per_second - 1) * @rate.seconds < @rate.frames <= @per_second * @rate.seconds
+  claim @left_out == if @start.is_drop_frame { left_out_at(@rate) } else { 0 }
 
 type PerSecond = Int where 24 <= it <= 120
 type LeftOut = Int where 0 <= it <= 4
 
 pub fn Labels.new(rate: TimelineRate, start: Timecode) -> Labels {
+  claim succeeds == start.is_label_at(rate)
+  claim if succeeds { result.rate == rate and result.start == start }
+
   per_second = rate.frames.ceil_div(rate.seconds)
   left_out = match (start.is_drop_frame, rate.frames, rate.seconds) {
     (false, _, _) => 0
@@ -78,6 +90,11 @@ pub fn Labels.new(rate: TimelineRate, start: Timecode) -> Labels {
 
 // Returns a place's label. Places are numbered from 0.
 pub fn Labels.at(self, place: i128) -> Timecode {
+  claim if place >= 0 { result == @start.after(place, @rate) } by {
+    numbers_count_on(self, place)
+    numbers_differ(self, result, @start.after(place, @rate))
+  }
+
   per_day = 144 * @per_ten_minutes()
   @label((@number(@start) + Int(place.floor_mod(per_day))) % per_day)
 }
@@ -92,6 +109,9 @@ fn Labels.number(self, label: Timecode) -> Int {
 
 // The label that has this many before it in the day.
 fn Labels.label(self, number: Int) -> Timecode {
+  proved require 0 <= number < 144 * @per_ten_minutes()
+  claim @has(result) and @number(result) == number
+
   tens = number / @per_ten_minutes()
   in_ten = number % @per_ten_minutes()
 
