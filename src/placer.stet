@@ -1,7 +1,11 @@
 // Gives each of a clip's frames a place on a timeline. Places are numbered from 0.
 must not panic
 
-import ./frames { Frame, Halves, TicksPerSecond, Time, max_frames }
+part placer_lemmas, placer_rules
+
+import ./fraction { Ratio }
+import ./frames { Frame, Halves, TicksPerSecond, Time, max_frames, max_time }
+import ./steady { SteadyClock }
 import ./stretches { Stretch, first_stretch }
 import ./timeline_rate { TimelineRate }
 import ./timing { Timing }
@@ -11,21 +15,38 @@ pub data Settings { rate: TimelineRate, ticks: TicksPerSecond, halves: Halves }
 // A place, and the timestamp that it stands for.
 pub data Origin { place: i128, time: Time }
 
+// A clip spans less than this many places before it goes backward.
+const max_span: i128 = 1_000_000_000_000_000_000_000
+pub const max_place: i128 = max_span * max_frames
+
 // Goes through a clip one frame at a time. `place` is where the frame at `done + at` goes, counting
 // from 0, and that frame is at `at` in its stretch.
 pub type Placer {
-  settings: Settings,
-  stretch: Stretch,
-  timing: Timing,
-  done: Size,
-  at: Size,
-  origin: Origin,
+  pub readonly settings: Settings,
+  pub readonly stretch: Stretch,
+  pub readonly timing: Timing,
+  pub readonly done: Size,
+  pub readonly at: Size,
+  pub readonly origin: Origin,
   pub readonly place: i128,
 }
+  claim @at < @stretch.frames.size <= max_frames - @done
+  claim every at in 1..@stretch.frames.size {
+    @stretch.frames[at - 1].slot < @stretch.frames[at].slot
+  }
+  claim @timing.ticks_per_second == @settings.ticks
+  claim @timing.clock().explains(@stretch.frames, @settings.halves)
+  claim 0 <= @origin.place <= @place <= (@done + @at) * max_span
+  // Sound stays in sync.
+  claim @settings.is_in_sync(@place - @origin.place, @stretch.frames[@at].time - @origin.time)
 
 // Begins with the clip's first frame.
 pub fn Placer.new(times: [Time], settings: Settings) -> Placer {
   proved require 0 < times.size <= max_frames
+  claim result.is_first(times, settings) and result.is_in(times)
+  claim result.stretch == first_stretch(times, settings.ticks, settings.halves)
+  claim result.timing == result.stretch.timing_preferring(settings.rate.rate())
+  claim if settings.is_kept_by(times) { result.is_steady(times) }
 
   stretch = first_stretch(times, settings.ticks, settings.halves)
   timing = stretch.timing_preferring(settings.rate.rate())
@@ -35,7 +56,14 @@ pub fn Placer.new(times: [Time], settings: Settings) -> Placer {
 
 // Moves on to the next frame of the same clip.
 pub fn Placer.advance(edit self, times: [Time]) {
-  proved require @done + @at + 1 < times.size <= max_frames
+  proved require @done + @at + 1 < times.size <= max_frames, @is_in(times)
+  claim @is_in(times) and @follows(old self)
+  claim if @at == 0 {
+    @stretch == first_stretch(times[@done..], @settings.ticks, @settings.halves)
+      and @timing == @stretch.timing_preferring(@settings.rate.rate())
+  }
+
+  claim if (old self).is_steady(times) { @is_steady(times) }
 
   previous = @stretch.frames[@at]
   @at += 1
@@ -55,15 +83,37 @@ pub fn Placer.advance(edit self, times: [Time]) {
 
   dropped = if @at == 0 { 0 } else { frame.slot - previous.slot - 1 }
   in_step = @place + 1 + dropped - @origin.place
-  @place = max(@place, @origin.place + @settings.settle(in_step, @timing, frame, @origin.time))
+  proof span_is_limited(@settings, @place - @origin.place, previous.time - @origin.time)
+  prove if (old self).is_steady(times) {
+    is_near(in_step, @settings.position(@timing.clock(), frame.slot, @origin.time))
+  } by {
+    steady_is_near(@settings, @timing, @origin.time, in_step)
+  }
+
+  settled = @settings.settle(in_step, @timing, frame, @origin.time)
+  proof span_is_limited(@settings, settled, frame.time - @origin.time)
+  proof later_is_in_sync(
+    @settings,
+    @place - @origin.place,
+    previous.time - @origin.time,
+    settled,
+    frame.time - @origin.time,
+  )
+  @place = max(@place, @origin.place + settled)
 }
 
 // Returns `in_step` if that's at most 0.7 of a place from the frame's exact time, and otherwise the
 // nearest place, with halves going up. Both count from the place that stands for `since`.
 fn Settings.settle(self, in_step: i128, timing: Timing, frame: Frame, since: Time) -> i128 {
+  proved require timing.clock().stamps(frame.slot, frame.time, :either), 0 < in_step <= 2 * max_span
+  spec exact = @position(timing.clock(), frame.slot, since)
+  claim result == if is_near(in_step, exact) { in_step } else { nearest(exact) }
+  claim @is_in_sync(result, frame.time - since)
+
   // In these units, a tenth of a place is whole, so the rounding can't change a comparison.
   (down, up) = timing.elapsed(frame, since, u32(10 * @rate.frames))
   tenth = @rate.seconds * @ticks
+  proof rounding_changes_nothing(exact, timing.clock().scale, tenth, down, up, in_step)
   if (10 * in_step - 7) * tenth <= down and up <= (10 * in_step + 7) * tenth { return in_step }
   (down + 5 * tenth).floor_div(10 * tenth)
 }

@@ -214,6 +214,22 @@ pub fn Stretch.standard_alternatives(self) -> List<Timing> {
 // Returns the timing at `preferred` if that rate fits, or else at the lowest standard rate that
 // does, or else the stretch's own.
 pub fn Stretch.timing_preferring(self, preferred: Rate) -> Timing {
+  proved require preferred.fraction().is_small()
+  claim result.ticks_per_second == @timing.ticks_per_second
+  claim result.clock().explains(@frames, @halves)
+  claim if @is_fit_by(preferred) {
+    result.rate == preferred
+  } else if any (frames, seconds) in standard_rates { @is_fit_by(Rate { frames, seconds }) } {
+    standard_rates.has((result.rate.frames, result.rate.seconds))
+      and every (frames, seconds) in standard_rates {
+        if @is_fit_by(Rate { frames, seconds }) {
+          result.rate.frames * seconds <= frames * result.rate.seconds
+        }
+      }
+  } else {
+    result == @timing
+  }
+
   if @timing_at(preferred) is some(timing) { return timing }
   for (frames, seconds) in standard_rates {
     if @timing_at(Rate { frames, seconds }) is some(timing) { return timing }
@@ -222,8 +238,20 @@ pub fn Stretch.timing_preferring(self, preferred: Rate) -> Timing {
   @timing
 }
 
+pub spec fn Stretch.is_fit_by(self, rate: Rate) -> Bool {
+  fits(@frames, rate.ratio(), @timing.ticks_per_second, @halves)
+}
+
 // Returns the timing that the report gives for a rate, if that rate fits.
 fn Stretch.timing_at(self, rate: Rate) -> Timing? {
+  proved require rate.fraction().is_small()
+  claim (result is not none) == @is_fit_by(rate)
+  claim if result is some(timing) {
+    timing.rate == rate
+      and timing.ticks_per_second == @timing.ticks_per_second
+      and timing.clock().explains(@frames, @halves)
+  }
+
   if not @rates.has(rate.fraction()) { return none }
   fit(@frames, @timing.ticks_per_second, rate, @halves)
 }

@@ -10,7 +10,11 @@ pub data TimelineRate { frames: Frames, seconds: Seconds }
 type Frames = Int where 1 <= it <= 120_000
 type Seconds = Int where 1 <= it <= 1001
 
-pub fn TimelineRate.rate(self) -> Rate { Rate { frames: @frames, seconds: u64(@seconds) } }
+pub fn TimelineRate.rate(self) -> Rate {
+  claim result.frames == @frames and result.seconds == @seconds
+
+  Rate { frames: @frames, seconds: u64(@seconds) }
+}
 
 pub TimelineRate is Shown {
   fn text(self) -> Text {

@@ -157,8 +157,17 @@ pub fn Timing.retime(self, frame: Frame, new_ticks_per_second: TicksPerSecond) -
 // then rounded up. The frame has to be one that this timing gives back.
 pub fn Timing.elapsed(self, frame: Frame, since: Time, scale: u32) -> (i128, i128) {
   proved require @clock().stamps(frame.slot, frame.time, :either)
+  spec tick_size = @clock().scale
+  spec exact = (@clock().start + frame.slot * @clock().period - since * tick_size) * scale
+  claim result.0 * tick_size <= exact < (result.0 + 1) * tick_size
+  claim (result.1 - 1) * tick_size < exact <= result.1 * tick_size
+
+  // It's within half a tick of the timestamp.
+  claim (2 * (frame.time - since) - 1) * scale - 1 <= 2 * result.0 <= 2 * result.1
+  claim 2 * result.1 <= (2 * (frame.time - since) + 1) * scale + 1
 
   // As in `retime`, the timestamp and its error are scaled apart.
+  prove -@rate.frames <= @shift - 2 * @drift(frame) <= @rate.frames
   error = (@shift - 2 * @drift(frame)) * scale
   tick = 2 * i128(@rate.frames)
   correction = error.floor_div(tick)

@@ -1,0 +1,101 @@
+// Where NOTES.md says that frames go. Only claims use this.
+part of placer
+
+// Whether so many places are within 0.7 of a place and half a tick of so many ticks.
+pub spec fn Settings.is_in_sync(self, places: Int, ticks: Int) -> Bool {
+  // These are all in units of a second / (@rate.frames * @ticks).
+  place = @rate.seconds * @ticks
+  tick = @rate.frames
+  -7 * place - 5 * tick <= 10 * (places * place - ticks * tick) <= 7 * place + 5 * tick
+}
+
+// How many places a slot's exact time is after the timestamp `since`.
+spec fn Settings.position(self, clock: SteadyClock, slot: Int, since: Int) -> Ratio {
+  Ratio {
+    numerator: (clock.start + slot * clock.period - since * clock.scale) * @rate.frames,
+    denominator: clock.scale * @rate.seconds * @ticks,
+  }
+}
+
+spec fn is_near(place: Int, exact: Ratio) -> Bool {
+  (10 * place - 7) * exact.denominator
+    <= 10 * exact.numerator
+    <= (10 * place + 7) * exact.denominator
+}
+
+// Halves go up.
+spec fn nearest(exact: Ratio) -> Int {
+  require exact.denominator > 0
+
+  (2 * exact.numerator + exact.denominator).floor_div(2 * exact.denominator)
+}
+
+pub spec fn Placer.frame(self) -> Frame { @stretch.frames[@at] }
+
+// Whether its stretch is that part of the clip.
+pub spec fn Placer.is_in(self, times: [Time]) -> Bool {
+  @done + @stretch.frames.size <= times.size
+    and every at, frame in @stretch.frames { frame.time == times[@done + at] }
+}
+
+pub spec fn Placer.is_first(self, times: [Time], settings: Settings) -> Bool {
+  @settings == settings
+    and @done == 0
+    and @at == 0
+    and @place == 0
+    and @origin.place == 0
+    and times.first() == @origin.time
+}
+
+// Whether it has the frame after `previous`'s, in the right place.
+pub spec fn Placer.follows(self, previous: Placer) -> Bool {
+  if @settings != previous.settings or @done + @at != previous.done + previous.at + 1 {
+    return false
+  }
+
+  if previous.at + 1 == previous.stretch.frames.size {
+    @at == 0 and @is_placed_after(previous, 0)
+  } else {
+    @done == previous.done
+      and @stretch == previous.stretch
+      and @timing == previous.timing
+      and @is_placed_after(previous, @frame().slot - previous.frame().slot - 1)
+  }
+}
+
+spec fn Placer.is_placed_after(self, previous: Placer, dropped: Int) -> Bool {
+  if @frame().time < previous.frame().time {
+    return @place == previous.place + 1
+      and @origin.place == @place
+      and @origin.time == @frame().time
+  }
+
+  exact = @settings.position(@timing.clock(), @frame().slot, @origin.time)
+  in_step = previous.place + 1 + dropped
+  @origin == previous.origin
+    and @place
+      == if is_near(in_step - @origin.place, exact) {
+        in_step
+      } else {
+        max(@origin.place + nearest(exact), previous.place)
+      }
+}
+
+// Whether the clip kept the timeline's rate, at a tick or more a frame, and lost nothing.
+pub spec fn Settings.is_kept_by(self, times: [Time]) -> Bool {
+  @rate.frames <= @ticks * @rate.seconds and any clock: SteadyClock {
+    clock.has_rate(Ratio { numerator: @rate.frames, denominator: @rate.seconds }, @ticks)
+      and every at in 0..times.size { clock.stamps(at, times[at], @halves) }
+  }
+}
+
+// Whether it's going through such a clip at one place for each frame.
+pub spec fn Placer.is_steady(self, times: [Time]) -> Bool {
+  @settings.rate.frames <= @settings.ticks * @settings.rate.seconds
+    and @timing.rate == @settings.rate.rate()
+    and @stretch.frames.size == times.size
+    and (every at, frame in @stretch.frames { frame.slot == at })
+    and @origin.place == 0
+    and @origin.time == @stretch.frames[0].time
+    and @place == @at
+}
