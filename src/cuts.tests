@@ -1,5 +1,5 @@
 // Returns each cut's fields, and the counts of held places and skipped frames.
-fn cut(places: [i128]) -> (List<(i128, Int, Int, i128)>, i128, Int) {
+fn cut(places: [i128]) -> (List<(Place, Int, Int, Place)>, i128, Int) {
   var cutter = Cutter()
   ended = places[1..].filter_map(place => cutter.add(place))
   cuts = (ended + [cutter.open]).map(cut => (cut.place, Int(cut.first), Int(cut.last), cut.held))

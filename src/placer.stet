@@ -13,11 +13,13 @@ import ./timing { Timing }
 pub data Settings { rate: TimelineRate, ticks: TicksPerSecond, halves: Halves }
 
 // A place, and the timestamp that it stands for.
-pub data Origin { place: i128, time: Time }
+pub data Origin { place: Place, time: Time }
 
 // A clip spans less than this many places before it goes backward.
 const max_span: i128 = 1_000_000_000_000_000_000_000
-pub const max_place: i128 = max_span * max_frames
+const max_place: i128 = max_span * max_frames
+
+pub type Place = i128 where 0 <= it <= max_place
 
 // Goes through a clip one frame at a time. `place` is where the frame at `done + at` goes, counting
 // from 0, and that frame is at `at` in its stretch.
@@ -28,7 +30,7 @@ pub type Placer {
   pub readonly done: Size,
   pub readonly at: Size,
   pub readonly origin: Origin,
-  pub readonly place: i128,
+  pub readonly place: Place,
 }
   claim @at < @stretch.frames.size <= max_frames - @done
   claim every at in 1..@stretch.frames.size {
@@ -36,7 +38,7 @@ pub type Placer {
   }
   claim @timing.ticks_per_second == @settings.ticks
   claim @timing.clock().explains(@stretch.frames, @settings.halves)
-  claim 0 <= @origin.place <= @place <= (@done + @at) * max_span
+  claim @origin.place <= @place <= (@done + @at) * max_span
   // Sound stays in sync.
   claim @settings.is_in_sync(@place - @origin.place, @stretch.frames[@at].time - @origin.time)
 
@@ -57,7 +59,7 @@ pub fn Placer.new(times: [Time], settings: Settings) -> Placer {
 // Moves on to the next frame of the same clip.
 pub fn Placer.advance(edit self, times: [Time]) {
   proved require @done + @at + 1 < times.size <= max_frames, @is_in(times)
-  claim @is_in(times) and @follows(old self)
+  claim @is_in(times) and @follows(old self) and old @place <= @place
   claim if @at == 0 {
     @stretch == first_stretch(times[@done..], @settings.ticks, @settings.halves)
       and @timing == @stretch.timing_preferring(@settings.rate.rate())
