@@ -1,20 +1,78 @@
 // Writes which frame a timeline shows at each of its places.
 must not panic
 
+part edit_list_layout
+
 import io
-import ./cuts { Cut, Cutter }
+import ./cuts { Cut, Cutter, are_cuts_of }
 import ./frames { Halves, TicksPerSecond, Time, max_frames }
-import ./output { print_if_full }
-import ./placer { Placer, Settings }
+import ./output { has_written, print_if_full }
+import ./placer { Place, Placer, Settings }
+import ./stretches { first_stretch }
 import ./timecode { Labels }
 
-pub fn write(times: [Time], labels: Labels, ticks: TicksPerSecond, halves: Halves) {
+// Prints the edit list. The result is only for claims, and has what it was made from.
+pub fn write(
+  times: [Time],
+  labels: Labels,
+  ticks: TicksPerSecond,
+  halves: Halves,
+) -> ProofOnly<EditList> {
   proved require 0 < times.size <= max_frames
+  spec given = Settings { rate: labels.rate, ticks, halves }
+
+  // Each frame goes where the rules say, and so is in sync, as any Placer's is.
+  claim if succeeds {
+    result.steps.size == times.size and are_steps_of(result.steps, times, given)
+  }
+
+  // The stretches are the report's, and each follows the timeline's rate if it can.
+  claim if succeeds {
+    every step in result.steps {
+      step.stretch == first_stretch(times[step.done..], ticks, halves)
+        and step.timing == step.stretch.timing_preferring(labels.rate.rate())
+    }
+  }
+
+  // The cuts cover every place once, in order, and show the last frame that went there.
+  claim if succeeds {
+    are_cuts_of(result.cuts, result.steps.map(step => step.place))
+  }
+
+  // A clip that kept the rate is played whole.
+  claim if succeeds and given.is_kept_by(times) {
+    result.cuts == [Cut { place: 0, first: 1, last: times.size }]
+  }
+
+  // It prints those, and their totals, and nothing else.
+  claim if succeeds { io.printed() == result.text(labels) }
+
+  // It only fails if its output is lost.
+  claim fails == (io.write_stdout failed _)
 
   settings = Settings { rate: labels.rate, ticks, halves }
   var placer = Placer(times, settings), cutter = Cutter(), pending = List<u8>()
-  for _ in 1..times.size {
+  spec var steps: List<Placer> = [placer]
+  for count in 1..times.size {
+    invariant steps.size == count and steps[count - 1] == placer
+    invariant placer.done + placer.at + 1 == count
+      and placer.is_in(times)
+      and placer.settings == settings
+    invariant are_steps_of(steps, times, settings)
+    invariant every step in steps {
+      step.stretch == first_stretch(times[step.done..], ticks, halves)
+        and step.timing == step.stretch.timing_preferring(labels.rate.rate())
+    }
+
+    invariant cutter.places == steps.map(step => step.place)
+    invariant if settings.is_kept_by(times) {
+      placer.is_steady(times) and cutter.ended == [] and cutter.open.first == 1
+    }
+
+    invariant has_written(pending, cut_lines(cutter.ended, labels))
+
     placer.advance(times)
+    spec steps = steps + [placer]
     if cutter.add(placer.place) is some(cut) {
       add_cut(edit pending, cut, labels)
       print_if_full(edit pending)
@@ -22,12 +80,15 @@ pub fn write(times: [Time], labels: Labels, ticks: TicksPerSecond, halves: Halve
   }
 
   add_cut(edit pending, cutter.open, labels)
-  pending.extend("timeline at {settings.rate} fps: length {placer.place + 1}, ")
+  pending.extend("timeline at {labels.rate} fps: length {placer.place + 1}, ")
   pending.extend("held {cutter.held}, skipped {cutter.skipped}\n")
   io.write_stdout(pending)
+  proof_only(EditList { steps, cuts: cutter.ended + [cutter.open] })
 }
 
 fn add_cut(edit pending: List<u8>, cut: Cut, labels: Labels) {
+  claim pending == old pending + lines(cut, labels)
+
   pending.extend("{labels.at(cut.place)} play {cut.first}")
   if cut.last > cut.first { pending.extend(" to {cut.last}") }
   pending.push('\n')

@@ -101,7 +101,7 @@ fn main() -> u8 {
 
   {
     if timeline is some(labels) {
-      edit_list.write(times, labels, options.ticks, options.halves)
+      _ = edit_list.write(times, labels, options.ticks, options.halves)
     } else {
       _ = report.write(times, report.Settings {
         ticks: options.ticks,

@@ -1,0 +1,43 @@
+// What an edit list is made of. Only claims use this.
+part of edit_list
+
+// `steps` has the placer as it was at each frame.
+pub spec data EditList { steps: List<Placer>, cuts: List<Cut> }
+
+// Whether they have the clip's frames, in order, each placed after the one before it.
+spec fn are_steps_of(steps: [Placer], times: [Time], settings: Settings) -> Bool {
+  steps.size > 0
+    and steps[0].is_first(times, settings)
+    and (every at, step in steps { step.done + step.at == at and step.is_in(times) })
+    and every at in 1..steps.size {
+      steps[at].follows(steps[at - 1]) and steps[at - 1].place <= steps[at].place
+    }
+}
+
+spec fn EditList.text(self, labels: Labels) -> [u8] {
+  last = @cuts.last() else return []
+  held = @cuts.sum(cut => cut.held)
+  skipped = @steps.size - @cuts.sum(cut => cut.played())
+  cut_lines(@cuts, labels) + totals(labels, last.end(), held, skipped)
+}
+
+spec fn cut_lines(cuts: [Cut], labels: Labels) -> [u8] { cuts.flat_map(cut => lines(cut, labels)) }
+
+spec fn lines(cut: Cut, labels: Labels) -> [u8] {
+  to = if cut.first == cut.last { "".bytes } else { " to {cut.last}".bytes }
+  play = label(labels, cut.place) + " play {cut.first}".bytes + to + ['\n']
+  if cut.held == 0 { return play }
+  play + label(labels, cut.end() - cut.held) + " hold {cut.last} for {cut.held}\n".bytes
+}
+
+spec fn label(labels: Labels, place: Int) -> [u8] {
+  labels.start.after(place, labels.rate).written()
+}
+
+spec fn totals(labels: Labels, length: Int, held: Int, skipped: Int) -> [u8] {
+  rate = labels.rate
+  over = if rate.seconds == 1 { "".bytes } else { "/{rate.seconds}".bytes }
+  "timeline at {rate.frames}".bytes
+    + over
+    + " fps: length {length}, held {held}, skipped {skipped}\n".bytes
+}
