@@ -21,7 +21,6 @@ proof fn rounding_changes_nothing(
   claim nearest(exact) == rounded
   claim (10 * rounded - 5) * tenth <= down < (10 * rounded + 5) * tenth
 
-  prove (10 * rounded - 5) * tenth <= down < (10 * rounded + 5) * tenth
   prove (10 * rounded - 5) * tenth * scale
     <= 10 * exact.numerator
     < (10 * rounded + 5) * tenth * scale
@@ -58,6 +57,4 @@ proof fn steady_is_near(settings: Settings, timing: Timing, first_time: Int, slo
 
   spec shift = clock.start - first_time * clock.scale
   prove exact.numerator == slot * exact.denominator + shift * settings.rate.frames
-  prove clock.scale * settings.rate.frames <= exact.denominator
-  prove -exact.denominator <= 2 * shift * settings.rate.frames <= exact.denominator
 }

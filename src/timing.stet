@@ -146,8 +146,9 @@ pub fn Timing.retime(self, frame: Frame, new_ticks_per_second: TicksPerSecond) -
   correction = early.floor_div(@rate.frames)
   scaled = i128(frame.time) * (2 * new_ticks_per_second) + correction
 
-  // So `scaled` is twice the exact time in new ticks, times `ticks_per_second`, rounded down.
   spec exact = (@clock().start + frame.slot * @clock().period) * new_ticks_per_second
+
+  // So `scaled` is twice the exact time in new ticks, times `ticks_per_second`, rounded down.
   prove scaled * @rate.frames <= exact < (scaled + 1) * @rate.frames
   proof rounding_down_first(exact, 2 * @rate.frames, @ticks_per_second, scaled)
   (scaled + @ticks_per_second).floor_div(2 * @ticks_per_second)
