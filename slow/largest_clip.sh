@@ -1,7 +1,7 @@
 #!/bin/sh
 # Runs the built program on the longest clip that it takes, at the highest tick rate, with each
-# setting of --halves, and on one that's a frame longer. It needs a few minutes and 12 GB, so the gate
-# leaves it out. Run it with
+# setting of --halves, then on timelines, and then on a clip that's a frame longer. It needs about five
+# minutes and 12 GB, so the gate leaves it out. Run it with
 #
 #     PROGRAM=tmp/framerate slow/largest_clip.sh
 set -eu
@@ -20,6 +20,16 @@ report=$({ printf '%s\n' 0 2 5; seq 6 2 999999998; } |
   offset: 0 + 1/2 ticks
   possible rates: 2147483647.500000 to 2147483647.500000 fps
   halves rounded down: 499999999' ] || { echo "$report"; exit 1; }
+
+list=$(seq 500000000 | "$PROGRAM" --ticks 25 --timeline 25)
+[ "$list" = '00:00:00:00 play 1 to 500000000
+timeline at 25 fps: length 500000000, held 0, skipped 0' ] || { echo "$list"; exit 1; }
+
+# The longest timeline there can be: the times swing from one limit to the other, in whole seconds.
+totals=$(yes -- '-4000000000000000000
+4000000000000000000' | head -n 500000000 | "$PROGRAM" --ticks 1 --timeline 120 | tail -n 1)
+[ "$totals" = 'timeline at 120 fps: length 240000000000000000000250000000, held 239999999999999999999750000000, skipped 0' ] ||
+  { echo "$totals"; exit 1; }
 
 code=0
 message=$(seq 500000001 | "$PROGRAM" 2>&1) || code=$?
