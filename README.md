@@ -2,7 +2,8 @@
 
 Recovers the exact frame rate behind timestamps that were rounded to whole ticks. It splits a clip
 into stretches that each follow one steady clock, and gives each stretch's rate, offset and likely
-dropped frames, and its frames' times on a new clock.
+dropped frames, and its frames' times on a new clock. It can also lay the clip on a timeline, as an
+edit list with timecodes.
 
 ## Running it
 Build it with `stet build -o tmp/framerate`. It reads a file or standard input, with each frame's
@@ -38,9 +39,12 @@ are skipped.
 | `-n`, `--new-ticks N` | The new clock's ticks in a second | 90000 |
 | `-s`, `--show NAME` | `stretches` leaves out the new times, and `times` prints only those, one for each input frame | `all` |
 | `--halves NAME` | Which way the timestamps' halves were rounded: `up`, or `either` way | `up` |
+| `--timeline RATE` | Prints an edit list for a timeline at this rate, in place of the report | |
+| `--start TIMECODE` | The label of the timeline's first frame | `00:00:00:00` |
 
 It exits with 1 for bad timestamps, 2 for a bad option or a file that it can't read, and 3 if the
-report couldn't be written. If its reader stops early, as `head` does, it exits quietly with 141.
+report or the edit list couldn't be written. If its reader stops early, as `head` does, it exits
+quietly with 141.
 
 ## Reading the report
 The frame that's n periods into a stretch, counting dropped ones, is at `offset + n * ticks / rate`.
@@ -77,7 +81,39 @@ The last line counts the frames that the stretch's rate and offset put exactly h
 timestamps. The full report lists them too, as in `halves rounded down: 2 (frames 4, 15)`. New times
 still round halves up.
 
+## Laying a clip on a timeline
+`--timeline RATE` says which frame to show at each of a timeline's frames, which are called *places*.
+
+    $ printf '%s\n' 0 42 83 125 250 292 292 334 375 | tmp/framerate --timeline 23.976 --start 01:00:00:00
+    01:00:00:00 play 1 to 4
+    01:00:00:04 hold 4 for 2
+    01:00:00:06 play 5
+    01:00:00:07 play 7 to 9
+    timeline at 24000/1001 fps: length 10, held 2, skipped 1
+
+Each line but the last begins with its first place's timecode. A `play` line is as long a run of
+consecutive frames, at consecutive places, as there is, and a `hold` line covers a whole gap. Frames are
+numbered as in the report. The last line counts places, held places and skipped frames.
+
+A frame goes straight after the one before it, leaving room for likely drops, unless that's more than
+0.7 of a place from its exact time. So jitter doesn't become stutter, and sound stays in sync. After a
+timestamp that goes backward, the clip plays straight on. NOTES.md has the rules in full.
+
+RATE is a standard rate: `24`, `25`, `30`, `48`, `50`, `60`, `100`, `120`, `24000/1001` (or `23.976`),
+`30000/1001` (or `29.97`), `48000/1001`, `60000/1001` (or `59.94`) or `120000/1001`. `-t` and `--halves`
+apply, and `-n` and `-s` make no difference.
+
+A timecode is `HH:MM:SS:FF`, with two digits each, or three for frames from 100. A second has RATE
+frames, rounded up, and it wraps at 24 hours. A `;` before the frames, as in `--start '01:00:00;00'`,
+chooses drop-frame. That leaves out labels 00 and 01 at 30000/1001, or 00 to 03 at 60000/1001, at the
+start of each minute that isn't a multiple of ten. Any other rate, a start that the timeline doesn't
+have, drop-frame at other rates, and `--start` without `--timeline` are bad options.
+
 ## Limits
+One stray timestamp can leave a long hold on a timeline, since it looks just like a pause. At 25 fps,
+`0 40 80 9000000120 160` holds its third frame for 225 million places. One that's too early does the
+same, at the frame after it. So look at `held` before you use an edit list.
+
 With `--halves either`, a timestamp that's really one tick late can pass for a half. `0 40 81 120 160`
 is one stretch at 25 fps, with an offset of half a tick and four halves rounded down.
 
@@ -123,19 +159,36 @@ For the report, down to the bytes that are printed:
 - The report uses the options that were given. If they're valid, the program exits with 0 just when
   it wrote the whole report.
 
-Within the limits above, parsing a line, finding the stretches and writing the report can't overflow,
-panic or loop forever. That leaves out running out of memory, the count of input lines, which would
+For an edit list, down to the bytes that are printed:
+- It has the report's stretches. Each follows RATE if that fits, or else the lowest standard rate that
+  does, or else its own, with an offset that gives back every timestamp.
+- Each frame goes at the place that NOTES.md gives it, by exact fractions.
+- Sound stays in sync: no frame's place is further from its timestamp than 0.7 of a place plus half a
+  tick, counting from the first frame, or from the latest that went backward.
+- The lines cover every place once, in order, and no `play` line could be longer. Every frame is played
+  once, in order, or counted as skipped, and the other totals are right too.
+- Each line's timecode is the one that's reached by counting labels from the start, one for each place.
+  A start that the timeline doesn't have, or drop-frame at another rate, gets no edit list.
+- A clip that kept RATE, at a tick or more a frame, and lost nothing, is one `play` line of all its
+  frames.
+- What's said above about the input, the options and exiting with 0 holds for an edit list too.
+
+Within the limits above, parsing a line, finding the stretches and writing the report or the edit list
+can't overflow, panic or loop forever. That leaves out running out of memory, the count of input lines, which would
 overflow after 2^63 of them, and the library code that reads the options and the input.
 
 **Only tested:**
 - The lines `rate`, `offset`, `possible rates` and `also fits`: that they're there, and show the right
   numbers. The proofs stop at the exact fractions behind them.
 - Which offset is chosen, of those that fit, and that the table has the right standard rates.
+- That a timeline's stretches have the very offsets that the report gives, and that a lone frame's exact
+  time is its timestamp.
+- Which names `--timeline` takes, and that `--start` takes every well-formed timecode.
 - That main reads the file that was named, and reports on the times that it parsed whenever there are
   some. Also its messages and other exit codes.
 - Speed and memory.
 
-test/model.py works out whole reports with Python's fractions and compares them byte for byte, and
+test/model.py works out whole reports and edit lists with Python's fractions and compares them byte for byte, and
 test/exact.py checks the rules on the printed numbers. Other tests compare the search with a plain one
 that tries every pair of frames. slow/largest_clip.sh runs 500 million frames, and is run by hand.
 Each of these tries both settings of `--halves`.
@@ -149,6 +202,10 @@ Each of these tries both settings of `--halves`.
 | fraction.stet | Finds the simplest fraction in a range |
 | timing.stet | Finds a rate's offset, and the new times |
 | drops.stet | Judges which gaps are likely to be drops, and states that rule for the claims |
+| placer.stet | Gives each frame its place on a timeline |
+| cuts.stet | Gathers the places into runs and holds |
+| timeline_rate.stet, timecode.stet | A timeline's rate, and its labels |
+| placer_rules.stet, placer_lemmas.stet, timecode_rules.stet | Where the claims say that frames go and how labels count, and why the code agrees |
 | frames.stet, steady.stet, steady_lemmas.stet | The limits, the ways of rounding halves, and what the claims mean by a steady clock |
-| timestamps.stet, report.stet, main.stet | The input, the output and the command line |
-| report_layout.stet | What the claims say that a report is made of |
+| timestamps.stet, report.stet, edit_list.stet, output.stet, main.stet | The input, the output and the command line |
+| report_layout.stet, edit_list_layout.stet | What the claims say that a report and an edit list are made of |
