@@ -1,7 +1,10 @@
 # Notes
 
 ## Open questions
-None.
+- Should `--snap` also take a standard rate that's near, but doesn't fit the timestamps? The ticket
+  asks for every near rate, but that would break rule 1, which it doesn't lift. A clip at 24.1 fps is
+  near 24, where no offset gives back its timestamps, and after an hour its new times would be 15
+  seconds late. So such a stretch is reported as it is without `--snap`.
 
 ## Rules that must always hold
 A steady clock has a positive, finite rate. It *fits* a timestamp that's its frame's exact time,
@@ -12,7 +15,7 @@ go either way, so a timestamp fits if it's at most half a tick off, and nothing 
    at just the frames that the report lists, and up at the rest. With `up` there are none to list.
    The rate and offset on an `also fits` line fit every timestamp too, but their halves aren't listed.
 2. A stretch ends only when no steady rate could include the next frame.
-3. No rate with a smaller denominator than the chosen one fits the stretch.
+3. No rate with a smaller denominator than the chosen one fits the stretch, unless it was snapped.
 4. No frame is called dropped if a steady rate could explain the gap with fewer missing. So a slower
    rate that fits with nothing dropped wins over a drop.
 5. Every frame is in exactly one stretch, in order, and gets exactly one new time.
@@ -33,8 +36,17 @@ frame's, and from then on places are counted from that place and that timestamp.
 10. A clip that kept RATE, at a tick or more a frame, and lost nothing, is one `play` line of all its
     frames.
 
+`--snap` may give a stretch a standard rate in place of its *own*, which is the one that it has without.
+
+11. Snapping never changes where a stretch begins or ends, or which frames are called dropped.
+12. Without `--snap`, nothing is snapped, and no time is spent on it.
+
 ## Other rules
-- If several whole rates fit, the lowest is chosen.
+- If several whole rates fit, the lowest is the stretch's own.
+- A standard rate is *near* if the stretch's own differs from it by at most 1% of the standard rate,
+  compared exactly. `--snap` takes the nearest of those, or the lower at a tie, if it fits (rule 1).
+  The offset, the halves and the new times then follow that rate, and `also fits` has the other
+  standard rates. An edit list is never snapped.
 - With `either`, a rate or an offset at the very end of its range fits, and may be chosen. There may
   be just one.
 - A likely drop doesn't end a stretch. A frame is first tried with none missing, and only if no rate
