@@ -1,6 +1,6 @@
 import ./clips { recording }
 import ./frames { max_time }
-import ./stretches { standard_rates }
+import ./standards { standard_rates }
 
 fn places(
   rate: Str,

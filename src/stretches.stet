@@ -5,10 +5,12 @@ import ./corridor { Corridor }
 import ./drops
 import ./fraction { Fraction, Range, Ratio }
 import ./frames { Frame, Halves, TicksPerSecond, Time, max_frames }
+import ./standards { near_standard, standard_rates }
 import ./steady { SteadyClock, fits, fitting_is_keeping_period }
 import ./timing { Rate, Timing, fit, is_rate_sized }
 
-// `rates` has all the rates that fit the frames, and `timing` has the simplest of them.
+// `rates` has all the rates that fit the frames, and `timing` has the simplest of them, unless the
+// stretch has been snapped.
 pub type Stretch {
   pub readonly frames: List<Frame>,
   pub readonly rates: Range,
@@ -165,23 +167,6 @@ fn with_simplest_rate(
   Stretch { frames, rates, timing, halves }
 }
 
-// The rates that cameras and broadcasts use, as (frames, seconds), from the lowest up.
-pub const standard_rates: List<(Int, u64)> = [
-  (24000, 1001),
-  (24, 1),
-  (25, 1),
-  (30000, 1001),
-  (30, 1),
-  (48000, 1001),
-  (48, 1),
-  (50, 1),
-  (60000, 1001),
-  (60, 1),
-  (100, 1),
-  (120000, 1001),
-  (120, 1),
-]
-
 // Returns the standard rates that fit too. It takes 12 minutes of millisecond timestamps to rule
 // out everything simpler than 24000/1001, so a shorter clip's true rate is often one of these.
 pub fn Stretch.standard_alternatives(self) -> List<Timing> {
@@ -209,6 +194,14 @@ pub fn Stretch.standard_alternatives(self) -> List<Timing> {
     if rate == @timing.rate or not @rates.has(rate.fraction()) { return none }
     fit(@frames, @timing.ticks_per_second, rate, @halves)
   })
+}
+
+// Returns the stretch at the standard rate that its own is near. If that rate doesn't fit, no
+// offset could give back the timestamps, so it keeps its own.
+pub fn Stretch.snapped(take self) -> Stretch {
+  standard = near_standard(@timing.rate) else return self
+  timing = @timing_at(standard) else return self
+  Stretch { ..self, timing }
 }
 
 // Returns the timing at `preferred` if that rate fits, or else at the lowest standard rate that

@@ -200,3 +200,33 @@ expect [preferring(film(1, 240), 25, 1)]
   == first_stretch(film(1, 240), 1000, :up).standard_alternatives()
 
 expect preferring([7], 30000, 1001).shift == 0
+
+fn snapped_rate(times: [Time], halves: Halves = :up) -> Text {
+  rate = first_stretch(times, 1000, halves).snapped().timing.rate
+  "{rate.frames}/{rate.seconds}"
+}
+
+expect snapped_rate(film(0, 48)) == "24000/1001"
+expect snapped_rate([7]) == "1/1"
+
+// 100 fps fits both of these, but their own rates are 99 and 98.
+expect snapped_rate([0, 10, 20, 30, 40, 50]) == "100/1"
+expect snapped_rate([0, 10, 20, 30, 40]) == "98/1"
+
+// These are near 24 and 100, which don't fit.
+expect snapped_rate(recording(241, 10, 1000, 0, 240)) == "241/10"
+expect snapped_rate(recording(99, 1, 1000, 0, 100)) == "99/1"
+
+// 25 fps only fits this if halves went either way.
+expect snapped_rate([0, 40, 81, 121, 161, 201]) == "124/5"
+expect snapped_rate([0, 40, 81, 121, 161, 201], :either) == "25/1"
+
+test "two seconds at a standard rate snap to it, with the offset that was offered" (from: u16) {
+  (frames, seconds) = standard_rates[each(0..standard_rates.size)]
+  times = recording(frames, Int(seconds), 1000, from, from + 2 * frames / Int(seconds))
+  own = first_stretch(times, 1000, :up)
+  snapped = own.snapped()
+  expect snapped.timing.rate == Rate { frames, seconds }
+  expect (own.standard_alternatives() + [own.timing]).has(snapped.timing)
+  expect snapped.frames == own.frames and snapped.rates == own.rates
+}

@@ -1,7 +1,7 @@
 // The rate of a timeline, which is one of the standard rates.
 must not panic
 
-import ./stretches { standard_rates }
+import ./standards { standard_rates }
 import ./timing { Rate }
 
 pub data TimelineRate { frames: Frames, seconds: Seconds }
