@@ -19,6 +19,7 @@ data Options {
   new_ticks: TicksPerSecond = 90_000,  // the new clock's ticks in a second
   show: report.Show = :all,            // what to print
   halves: Halves = :up,                // which way half a tick was rounded
+  snap: Bool,                          // use the nearest standard rate within 1%, if it fits
   timeline: TimelineRate?,             // print an edit list for a timeline at this standard rate
   start: Timecode?,                    // the timeline's first timecode (00:00:00:00 by default)
 } where start is none or timeline is not none, "--start needs --timeline"
@@ -29,6 +30,7 @@ Options is cli.Cli {
   new_ticks as "-n --new-ticks",
   show as "-s --show",
   halves as "--halves",
+  snap as "--snap",
   timeline as "--timeline RATE",
   start as "--start TIMECODE"
 }
@@ -63,6 +65,7 @@ fn main() -> u8 {
         and used.new_ticks == given.new_ticks
         and used.show == given.show
         and used.halves == given.halves
+        and used.snap == given.snap
         and given.timeline is none
     }
   }
@@ -108,6 +111,7 @@ fn main() -> u8 {
         new_ticks: options.new_ticks,
         show: options.show,
         halves: options.halves,
+        snap: options.snap,
       })
     }
   } catch e {

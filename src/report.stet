@@ -13,7 +13,13 @@ import ./timing { Rate, Timing }
 // With `times`, the report has only the new times, one on each line, for another program to read.
 pub type Show = all | stretches | times
 
-pub data Settings { ticks: TicksPerSecond, new_ticks: TicksPerSecond, show: Show, halves: Halves }
+pub data Settings {
+  ticks: TicksPerSecond,
+  new_ticks: TicksPerSecond,
+  show: Show,
+  halves: Halves,
+  snap: Bool = false,
+}
 
 // Prints the report. The result is only for claims, and has what it printed about each stretch.
 pub fn write(times: [Time], settings: Settings) -> ProofOnly<List<Section>> {
@@ -22,12 +28,18 @@ pub fn write(times: [Time], settings: Settings) -> ProofOnly<List<Section>> {
   // Every frame is in exactly one stretch, in order.
   claim if succeeds { result.flat_map(section => section.times()) == times }
 
-  // Each stretch is the one that `first_stretch` finds after those before it.
+  // Each stretch is the one that `first_stretch` finds after those before it, and is snapped just
+  // when that was asked for.
   claim if succeeds {
     every at, section in result {
       section.follows(result[..at])
         and section.done < times.size
-        and section.stretch == first_stretch(times[section.done..], settings.ticks, settings.halves)
+        and section.stretch
+          == if settings.snap {
+            first_stretch(times[section.done..], settings.ticks, settings.halves).snapped()
+          } else {
+            first_stretch(times[section.done..], settings.ticks, settings.halves)
+          }
         and (settings.show == :times or section.rates == rates_text(section.stretch))
     }
   }
@@ -49,13 +61,19 @@ pub fn write(times: [Time], settings: Settings) -> ProofOnly<List<Section>> {
     invariant every at, section in sections {
       section.follows(sections[..at])
         and section.done < times.size
-        and section.stretch == first_stretch(times[section.done..], settings.ticks, settings.halves)
+        and section.stretch
+          == if settings.snap {
+            first_stretch(times[section.done..], settings.ticks, settings.halves).snapped()
+          } else {
+            first_stretch(times[section.done..], settings.ticks, settings.halves)
+          }
         and (settings.show == :times or section.rates == rates_text(section.stretch))
     }
 
     invariant has_written(pending, sections.flat_map(section => section.text(settings)))
 
-    stretch = first_stretch(times[done..], settings.ticks, settings.halves)
+    var stretch = first_stretch(times[done..], settings.ticks, settings.halves)
+    if settings.snap { stretch = stretch.snapped() }
     number += 1
     rates = if settings.show == :times { "" } else { rates_text(stretch) }
     write_section(edit pending, stretch, number, done, rates, settings)
