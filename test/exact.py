@@ -5,6 +5,8 @@ import math, os, random, re, subprocess
 from fractions import Fraction
 
 MAX_TIME, MAX_TICKS = 4 * 10**18, 2**32 - 1
+STANDARD = [Fraction(n) for n in "24 25 30 48 50 60 100 120".split()]
+STANDARD += [Fraction(n * 1000, 1001) for n in (24, 30, 48, 60, 120)]
 
 
 def rounded(time):
@@ -42,9 +44,10 @@ def make_clip(rng, either):
     return [time for time in times if time <= MAX_TIME]
 
 
-def check(times, ticks, new_ticks, either):
+def check(times, ticks, new_ticks, either, snap=False):
+    """Returns the lines about the stretches' ends, possible rates and drops."""
     command = [os.environ["PROGRAM"], "-t", str(ticks), "-n", str(new_ticks)]
-    command += ["--halves", "either" if either else "up"]
+    command += ["--halves", "either" if either else "up"] + ["--snap"] * snap
     report = subprocess.check_output(command, input="\n".join(map(str, times)), text=True)
     done = 0
     for text in report.split("stretch ")[1:]:
@@ -71,10 +74,12 @@ def check(times, ticks, new_ticks, either):
                 assert rounded(moment) == time or (either and moment == time + Fraction(1, 2))
         if clocks:
             assert list(map(rounded, exact[0])) == if_up
-            assert is_simplest(Fraction(clocks[0][0]), ticks, either, *periods(frames, either))
+            chosen = Fraction(clocks[0][0])
+            assert (snap and chosen in STANDARD) or is_simplest(chosen, ticks, either, *periods(frames, either))
         moments = exact[0] if clocks else [Fraction(frames[0][1])]
         assert new_times == [rounded(moment * new_ticks / ticks) for moment in moments]
     assert done == len(times)
+    return re.findall(r"^(?:stretch|  possible|  likely).*", report, re.M)
 
 
 rng = random.Random(1)
@@ -86,4 +91,17 @@ for either in [False] * 400 + [True] * 400:
             check(clip, ticks, new_ticks, either)
     except Exception:
         print("failed on", ticks, new_ticks, either, clip)
+        raise
+
+# Snapping breaks none of the other rules, whether or not the rate that's near fits.
+for either in [False] * 200 + [True] * 200:
+    ticks, clip = rng.choice([180, 600, 1000, 1000, 90000, MAX_TICKS]), []
+    for _ in range(3):
+        rate = rng.choice(STANDARD) * (1 + Fraction(rng.randint(-12, 12), rng.choice([1000, 100000])))
+        start = rng.randint(-MAX_TIME, MAX_TIME - 2 * ticks) + Fraction(rng.randrange(12), 12)
+        clip += [rounded(start + n * ticks / rate) for n in range(25) if n == 0 or rng.random() > 0.1]
+    try:
+        assert check(clip, ticks, 90000, either, snap=True) == check(clip, ticks, 90000, either)
+    except Exception:
+        print("failed with --snap on", ticks, either, clip)
         raise

@@ -1,7 +1,7 @@
 #!/bin/sh
 # Runs the built program on a day of film, with a frame dropped every 100,000, then on a day whose
 # halves went either way, and then on a clip that keeps no clock at all. It also lays the film on
-# timelines.
+# timelines, and snaps it when it's cut into short shots.
 set -eu
 
 # Prints the film's times at a number of ticks a second.
@@ -39,6 +39,12 @@ awk '
     if ($3 != frame + 1) exit 1
     while (frame < $NF) if ((40 * place++ - ms[++frame]) ^ 2 > 28.5 ^ 2) exit 1
   }' film list
+
+# Each two-second shot starts again at 0.
+awk 'BEGIN { for (n = 0; n < 2000016; n++) print int(n % 48 * 1001 / 24 + 0.5) }' > shots
+awk 'BEGIN { for (n = 0; n < 2000016; n++) print n % 48 * 1001 }' > expected
+"$PROGRAM" shots --snap --show times --new-ticks 24000 > actual
+cmp expected actual
 
 awk 'BEGIN { for (n = 0; n < 2000000; n++) printf "%.0f\n", n / (24000 / 1001) * 1000 }' > floats
 "$PROGRAM" floats --halves either > report

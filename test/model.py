@@ -11,6 +11,7 @@ STANDARD = sorted(
     [Fraction(n) for n in (24, 25, 30, 48, 50, 60, 100, 120)]
     + [Fraction(n * 1000, 1001) for n in (24, 30, 48, 60, 120)]
 )
+snaps = set()  # Each standard rate that another was near, and whether it fit.
 
 
 def is_within(less, more, either):
@@ -54,6 +55,16 @@ def simplest(low, high, either):
     return whole + 1 / rest
 
 
+def snapped(rate, low, high, either):
+    """The nearest standard rate within 1%, or the lower at a tie. It has to fit, by rule 1."""
+    near = sorted((abs(rate - other), other) for other in STANDARD if abs(rate - other) <= other / 100)
+    fitting = [other for _, other in near if is_within(low, other, either) and is_within(other, high, either)]
+    if near and rate != near[0][1]:
+        snaps.add((near[0][1], bool(fitting)))
+    # The program tries only the nearest. This shows that a further one never fits where that doesn't.
+    return fitting[0] if fitting else rate
+
+
 def offset(frames, period, either):
     """Of the offsets that fit and put some frame on a tick, the nearest to the first timestamp."""
     starts, step = [time - slot * period for slot, time in frames], period.denominator
@@ -84,7 +95,7 @@ def clock_texts(frames, ticks, rate, either):
     )
 
 
-def report(times, ticks, new_ticks, show, either):
+def report(times, ticks, new_ticks, show, either, snap):
     """Yields each line, with the value of --show that has it besides `all`."""
     done = number = 0
     while done < len(times):
@@ -96,6 +107,8 @@ def report(times, ticks, new_ticks, show, either):
         else:
             low, high = ticks / longest, ticks / shortest if shortest else math.inf
             rate = simplest(low, high, either)
+            if snap:
+                rate = snapped(rate, low, high, either)
             start = offset(frames, ticks / rate, either)
             moments = [start + slot * ticks / rate for slot, _ in frames]
             lowest = decimal(low, math.floor)
@@ -205,20 +218,31 @@ def make_clip(rng, ticks, either):
     return [time for time in times if abs(time) <= MAX_TIME] or [0]
 
 
-rng, seen = random.Random(1), ""
-for either in [False] * 600 + [True] * 600:
-    ticks, new_ticks = (rng.choice([1, 30, 1000, 1000, 90000, MAX_TICKS]) for _ in "ab")
-    clip, show = make_clip(rng, ticks, either), rng.choice(["all", "all", "stretches", "times"])
+def make_shot(rng, ticks):
+    """A short recording at a standard rate, or up to 1.5% off one, with a few frames lost."""
+    rate = rng.choice(STANDARD) * (1 + rng.choice([0, Fraction(rng.randint(-30, 30), 2000)]))
+    start = rng.choice([0, -MAX_TIME, MAX_TIME - 2 * ticks]) + Fraction(rng.randrange(24), 24)
+    return [rounded(start + n * ticks / rate) for n in range(rng.randint(1, 40)) if n == 0 or rng.random() > 0.05]
+
+
+def check_report(rng, clip, ticks, new_ticks, either, snap):
+    show = rng.choice(["all", "all", "stretches", "times"])
     expected = "".join(
         (line.strip() if show == "times" else line) + "\n"
-        for part, line in report(clip, ticks, new_ticks, show, either)
+        for part, line in report(clip, ticks, new_ticks, show, either, snap)
         if show in ("all", part)
     )
     command = [os.environ["PROGRAM"], "-t", str(ticks), "-n", str(new_ticks), "-s", show]
-    command += ["--halves", "either"] * either
+    command += ["--halves", "either"] * either + ["--snap"] * snap
     actual = subprocess.check_output(command, input="\n".join(map(str, clip)), text=True)
     assert actual == expected, f"{command[1:]} on {clip} gave\n{actual}and not\n{expected}"
-    seen += expected
+    return expected
+
+
+rng, seen = random.Random(1), ""
+for either in [False] * 600 + [True] * 600:
+    ticks, new_ticks = (rng.choice([1, 30, 1000, 1000, 90000, MAX_TICKS]) for _ in "ab")
+    seen += check_report(rng, make_clip(rng, ticks, either), ticks, new_ticks, either, snap=False)
 
 # The clips have to reach every kind of line.
 kinds = ["alone", "above", "or more", "likely dropped", " + ", " - ", "(frame ", "(frames ", "down: 1\n"]
@@ -237,7 +261,17 @@ for either in [False] * 400 + [True] * 400:
     command += ["--start", timecode(start, rate, mark)] + ["--halves", "either"] * either
     actual = subprocess.check_output(command, input="\n".join(map(str, clip)), text=True)
     assert actual == expected, f"{command[1:]} on {clip} gave\n{actual}and not\n{expected}"
+    assert subprocess.check_output(command + ["--snap"], input="\n".join(map(str, clip)), text=True) == expected
     seen += expected
 
 for words in [" to ", " hold ", "00:01:00;02", "00:01:00;04", ":119 ", "held 0, skipped 0"]:
     assert words in seen, words
+
+for either in [False] * 400 + [True] * 400:
+    ticks, new_ticks = (rng.choice([180, 600, 1000, 1000, 90000, MAX_TICKS]) for _ in "ab")
+    clip = make_shot(rng, ticks) + make_clip(rng, ticks, either) + make_shot(rng, ticks)
+    check_report(rng, clip, ticks, new_ticks, either, snap=True)
+
+# Each standard rate has to be passed over because it doesn't fit, and be snapped to if it can. Where a
+# whole rate fits, the stretch's own is whole too, and only 99 is nearest to another whole rate.
+assert snaps == {(r, False) for r in STANDARD} | {(r, True) for r in STANDARD if r.denominator > 1 or r == 100}
