@@ -200,7 +200,7 @@ pub fn Stretch.standard_alternatives(self) -> List<Timing> {
 // offset could give back the timestamps, so it keeps its own.
 pub fn Stretch.snapped(take self) -> Stretch {
   standard = near_standard(@timing.rate) else return self
-  timing = @timing_at(standard) else return self
+  timing = fit(@frames, @timing.ticks_per_second, standard, @halves) else return self
   Stretch { ..self, timing }
 }
 
