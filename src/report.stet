@@ -44,6 +44,14 @@ pub fn write(times: [Time], settings: Settings) -> ProofOnly<List<Section>> {
     }
   }
 
+  // Snapping moves neither a stretch's ends nor its drops.
+  claim if succeeds {
+    every section in result {
+      section.stretch.frames
+        == first_stretch(times[section.done..], settings.ticks, settings.halves).frames
+    }
+  }
+
   // It prints those, with one new time for each of their frames, and nothing else.
   claim if succeeds {
     io.printed() == result.flat_map(section => section.text(settings))

@@ -199,6 +199,15 @@ pub fn Stretch.standard_alternatives(self) -> List<Timing> {
 // Returns the stretch at the standard rate that its own is near. If that rate doesn't fit, no
 // offset could give back the timestamps, so it keeps its own.
 pub fn Stretch.snapped(take self) -> Stretch {
+  // Only its rate and offset change, and they still give back each timestamp, as any Stretch's do.
+  claim result.frames == @frames and result.rates == @rates and result.halves == @halves
+  claim result.timing.ticks_per_second == @timing.ticks_per_second
+  claim if near_standard(@timing.rate) is some(near) and @is_fit_by(near) {
+    result.timing.rate == near
+  } else {
+    result == self
+  }
+
   standard = near_standard(@timing.rate) else return self
   timing = fit(@frames, @timing.ticks_per_second, standard, @halves) else return self
   Stretch { ..self, timing }
