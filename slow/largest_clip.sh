@@ -1,7 +1,7 @@
 #!/bin/sh
 # Runs the built program on the longest clip that it takes, at the highest tick rate, with each
-# setting of --halves, then on timelines, and then on a clip that's a frame longer. It needs about five
-# minutes and 12 GB, so the gate leaves it out. Run it with
+# setting of --halves, then with --snap, then on timelines, and then on a clip that's a frame longer. It
+# needs about six minutes and 12 GB, so the gate leaves it out. Run it with
 #
 #     PROGRAM=tmp/framerate slow/largest_clip.sh
 set -eu
@@ -20,6 +20,15 @@ report=$({ printf '%s\n' 0 2 5; seq 6 2 999999998; } |
   offset: 0 + 1/2 ticks
   possible rates: 2147483647.500000 to 2147483647.500000 fps
   halves rounded down: 499999999' ] || { echo "$report"; exit 1; }
+
+# Both of these are near 100 fps, which only fits the second.
+for rate in 99 100; do
+  report=$(seq 500000000 | "$PROGRAM" --ticks $rate --show stretches --snap)
+  [ "$report" = "stretch 1: frames 1 to 500000000, ticks 1 to 500000000
+  rate: $rate fps
+  offset: 1 ticks
+  possible rates: $((rate - 1)).999999 to $rate.000001 fps" ] || { echo "$report"; exit 1; }
+done
 
 list=$(seq 500000000 | "$PROGRAM" --ticks 25 --timeline 25)
 [ "$list" = '00:00:00:00 play 1 to 500000000
