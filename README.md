@@ -39,6 +39,7 @@ are skipped.
 | `-n`, `--new-ticks N` | The new clock's ticks in a second | 90000 |
 | `-s`, `--show NAME` | `stretches` leaves out the new times, and `times` prints only those, one for each input frame | `all` |
 | `--halves NAME` | Which way the timestamps' halves were rounded: `up`, or `either` way | `up` |
+| `--snap` | Gives each stretch the nearest standard rate within 1%, if that fits | |
 | `--timeline RATE` | Prints an edit list for a timeline at this rate, in place of the report | |
 | `--start TIMECODE` | The label of the timeline's first frame | `00:00:00:00` |
 
@@ -52,16 +53,33 @@ Rounding that to the nearest tick, with halves going up, gives its timestamp, ex
 down at any frames that `halves rounded down` lists. Frames are numbered from 1, as they come in the
 input.
 
-`rate` is the fraction with the smallest denominator that fits, and the new times follow it. That's
-only as exact as the clip is long: millisecond timestamps take 12 minutes to single out 24000/1001,
-and 10 seconds of them give 2997/125. So `also fits` names any standard rate that explains the same
-timestamps. `possible rates` is rounded outward.
+Without `--snap`, `rate` is the fraction with the smallest denominator that fits, and the new times
+follow it. That's only as exact as the clip is long: millisecond timestamps take 12 minutes to single
+out 24000/1001, and 10 seconds of them give 2997/125. So `also fits` names any other standard rate that
+explains the same timestamps. `possible rates` is rounded outward.
 
     $ awk 'BEGIN { for (n = 0; n < 18000; n++) print int(n * 1001 / 24 + 0.5) }' | tmp/framerate -s stretches
     stretch 1: frames 1 to 18000, ticks 0 to 750708
       rate: 24000/1001 fps (23.976024)
       offset: 0 ticks
       possible rates: 23.976022 to 23.976026 fps
+
+## Snapping to a standard rate
+Use `--snap` if the camera was set to a standard rate. Without it, these two seconds of film are at
+983/41 fps:
+
+    $ awk 'BEGIN { for (n = 0; n < 48; n++) print int(n * 1001 / 24 + 0.5) }' | tmp/framerate --snap -s stretches
+    stretch 1: frames 1 to 48, ticks 0 to 1960
+      rate: 24000/1001 fps (23.976024)
+      offset: 0 ticks
+      possible rates: 23.975251 to 23.977434 fps
+
+A standard rate is *near* if a stretch's own rate differs from it by at most 1% of the standard rate, so
+99 fps is near 100 and 98 isn't. The stretch takes the nearest, or the lower at a tie, and its offset,
+halves and new times follow that. Its ends, its drops and its possible rates stay as they were.
+
+A rate that doesn't fit the timestamps is never taken, however near it is: ten seconds at 24.1 fps
+stay at 241/10. And where two fit, the nearer needn't be the camera's, so look at `also fits`.
 
 ## When to use `--halves either`
 Use it if the timestamps' halves may not all have gone up: if they went to the even tick, as with
@@ -101,7 +119,7 @@ timestamp that goes backward, the clip plays straight on. NOTES.md has the rules
 
 RATE is a standard rate: `24`, `25`, `30`, `48`, `50`, `60`, `100`, `120`, `24000/1001` (or `23.976`),
 `30000/1001` (or `29.97`), `48000/1001`, `60000/1001` (or `59.94`) or `120000/1001`. `-t` and `--halves`
-apply, and `-n` and `-s` make no difference.
+apply, and `-n`, `-s` and `--snap` make no difference.
 
 A timecode is `HH:MM:SS:FF`, with two digits each, or three for frames from 100. A second has RATE
 frames, rounded up, and it wraps at 24 hours. A `;` before the frames, as in `--start '01:00:00;00'`,
@@ -133,14 +151,17 @@ frames, or 116 hours of film, take under a second and 240 MB. 500 million take a
 ## What's proved
 For each stretch, and against every steady clock with a fractional rate and offset whose times are
 rounded to the nearest tick, with halves going up, or with `--halves either` each going either way:
-- Its rate and offset give back every one of its timestamps.
+- Its rate and offset give back every one of its timestamps, with or without `--snap`.
 - It ends only if no steady clock could include the next frame, either directly or after any number
   of drops that NOTES.md calls likely.
 - Frames are only called dropped where that rule says that it's likely, and they're fewer than the
   frames that are there. No gap could have fewer, given the frames before it. A clip that kept one
   steady clock, and lost nothing, is never split or said to have dropped a frame.
 - With those drops, its possible rates are exactly the ones that fit. None has a smaller denominator
-  than the chosen one, which is the lowest if several are whole.
+  than its own rate, which is the lowest if several are whole.
+- With `--snap`, it takes the nearest of the table's rates that are near its own, or the lower at a
+  tie, just when that one fits. Otherwise, or without `--snap`, it keeps its own rate and offset.
+  Snapping changes neither its ends, nor its drops, nor its possible rates.
 - Each standard rate in the program's table is chosen or offered if it fits, and an offered one's
   offset gives back every timestamp.
 
@@ -191,16 +212,17 @@ overflow after 2^63 of them, and the library code that reads the options and the
 test/model.py works out whole reports and edit lists with Python's fractions and compares them byte for byte, and
 test/exact.py checks the rules on the printed numbers. Other tests compare the search with a plain one
 that tries every pair of frames. slow/largest_clip.sh runs 500 million frames, and is run by hand.
-Each of these tries both settings of `--halves`.
+Each of these tries both settings of `--halves`, and the three scripts try `--snap` too.
 
 ## The code
 | In src/ | |
 |-|-|
-| stretches.stet | Finds one stretch, and states the main claims |
+| stretches.stet | Finds one stretch, snaps it, and states the main claims |
 | corridor.stet | Narrows the possible rates with two convex hulls, in constant time for each frame on average |
 | corridor_hulls.stet, corridor_lemmas.stet | Prove that it keeps no rate that doesn't fit, and loses none that does |
 | fraction.stet | Finds the simplest fraction in a range |
 | timing.stet | Finds a rate's offset, and the new times |
+| standards.stet | The standard rates, and which of them a rate is near |
 | drops.stet | Judges which gaps are likely to be drops, and states that rule for the claims |
 | placer.stet | Gives each frame its place on a timeline |
 | cuts.stet | Gathers the places into runs and holds |
