@@ -1,0 +1,46 @@
+# Reviews
+
+## 2027-01-07, at fbb1cb9
+**No bug found.**
+
+### What was tried
+- A new checker of the printed reports, with exact fractions and every pair of frames, on about 280,000
+  stretches. It ran every clip of five steps from -1 to 3 ticks, and shots at and near the standard
+  rates, with drops, rounded in five ways. It used 1 to 10^9 ticks a second, both `--halves`, and
+  `--snap` on and off. test/model.py also passed with three new seeds.
+- `--snap` on each standard rate, at every length up to 1,300 frames, on four clocks.
+- Odd input: CR LF, a byte-order mark, signs, decimals, a NUL, a 50 MB comment, and times at and past
+  the limits. Also links, pipes, odd file names, bad and repeated options, a full or closed output, and
+  the program's own output as its input.
+- Ten million frames that were steady, backward, jittery, all equal, full of drops or slowly drifting.
+  None took over 6 seconds. slow/largest_clip.sh passed, and README.md's examples print what they show.
+
+### For the owner to decide
+Each of these follows the rules in README.md and NOTES.md, but could hurt a user. The worst is first.
+
+1. **Where a tick is one frame, a lone drop is missed, however long the clip.** That's the usual clock
+   of an AVI file. `{ seq 0 29999; seq 30001 90000; }` with `-t 25` is an hour at 25 fps, less one frame.
+   It's reported at 60024/2401 fps, with no drop. With `--timeline 25`, the hold comes after frame 42005
+   and not 30000, so eight minutes of picture are a frame early. On a shorter clip, `--halves either`
+   gave no hold at all. Should a standard rate with a drop win over an odd rate with none?
+2. **One stray or misordered timestamp stretches an edit list, with no warning.** With `--timeline 25`,
+   `1000000 1000040 0 1000120 1000160` holds a frame for 25,002 places. Ten frames in decoding order,
+   `0 120 40 80 240 160 200 360 280 320`, take 18 places, so the picture falls ever further behind the
+   original sound. Should the totals say how many timestamps went backward?
+3. **`--snap` can pick a standard rate that isn't the camera's, even on perfect timestamps.** `seq 0 19`
+   with `-t 25 --snap` gives 24 fps, so the new times are uneven against the input's. At `-t 120`, 120 fps
+   becomes 120000/1001 in clips of up to 119 frames. The right rate is under `also fits`, but `-s times`
+   doesn't show that. Should the user be able to name the rate?
+4. **A drop straight after a stretch's first frame gives a wrong rate.** `0 67 100 167 200 267` is 30 fps
+   with every third frame lost, and comes out as three stretches at 15 fps, with no drops.
+5. **New times can step back, or begin below zero,** which a muxer may refuse. `0 33 67 100 133 133 166 200`
+   gives 12000 and then 11970, and README.md's first example begins at -23.
+6. **The next recording can make a slower rate look like drops.** `0 40 80 120 160 200 280 360 440 520`
+   is 25 fps and then 12.5. With `0 40 80` after it, it's all 25 fps with four drops, because the old
+   pace is looked for beyond the timestamp that goes backward.
+7. **With `--halves either`, a timestamp that's a tick late passes for a half.** `0 40 81 120 160` is one
+   steady stretch. The only sign is that four of its five frames are halves rounded down.
+
+NOTES.md's open question stands too: ten seconds at 24.1 fps stay at 241/10 with `--snap`, though the
+ticket asks for 24. Keeping that seems right, since SPEC.md has every reported rate give back its
+timestamps.
