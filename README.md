@@ -149,23 +149,25 @@ frames. That keeps every product within 128 bits, and nothing uses floating poin
 frames, or 116 hours of film, take under a second and 240 MB. 500 million take a minute and 12 GB.
 
 ## What's proved
-For each stretch, and against every steady clock with a fractional rate and offset whose times are
-rounded to the nearest tick, with halves going up, or with `--halves either` each going either way:
+A *steady clock* is any fractional rate and offset. It *fits* if its times, rounded to the nearest tick,
+are the timestamps. Halves go up, or with `--halves either` each may go either way.
+
+For each stretch:
 - Its rate and offset give back every one of its timestamps, with or without `--snap`.
 - It ends only if no steady clock could include the next frame, either directly or after any number
   of drops that NOTES.md calls likely.
-- Frames are only called dropped where that rule says that it's likely, and they're fewer than the
-  frames that are there. No gap could have fewer, given the frames before it. A clip that kept one
-  steady clock, and lost nothing, is never split or said to have dropped a frame.
-- With those drops, its possible rates are exactly the ones that fit. None has a smaller denominator
-  than its own rate, which is the lowest if several are whole.
-- With `--snap`, it takes the nearest of the table's rates that are near its own, or the lower at a
-  tie, just when that one fits. Otherwise, or without `--snap`, it keeps its own rate and offset.
-  Snapping changes neither its ends, nor its drops, nor its possible rates.
-- Each standard rate in the program's table is chosen or offered if it fits, and an offered one's
-  offset gives back every timestamp.
+- Frames are only called dropped where NOTES.md calls that likely, and they're fewer than the frames
+  that are there. No gap could have fewer, given the frames before it. A real drop can still be
+  missed, as Limits says.
+- A clip that kept one steady clock, and lost nothing, is never split or said to have dropped a frame.
+- With its drops, its possible rates are exactly the ones that fit. Its *own* rate, which it has without
+  `--snap`, is the one of those with the smallest denominator, or the lowest if several are whole.
+- With `--snap`, it takes the standard rate that's nearest its own, or the lower at a tie, if that's
+  within 1% and fits. Otherwise it keeps its own rate and offset. Snapping doesn't change its ends,
+  its drops or its possible rates.
+- Every standard rate that fits is either its rate or is found for `also fits`, with an offset that fits.
 
-For the report, down to the bytes that are printed:
+For the report as it's printed, apart from the four lines under Only tested:
 - Every frame is in exactly one stretch, in order. The headings and the lines about drops say so,
   with the right numbers.
 - The line about halves counts just the frames that are exactly half a tick after their timestamps,
@@ -173,14 +175,8 @@ For the report, down to the bytes that are printed:
   gives back every timestamp. If there are none, as with `up`, there's no line.
 - Unless the times are left out, each frame gets exactly one new time. That's its exact time at its
   stretch's rate and offset, rounded once to the new clock.
-- A line of input adds the number that's on it, or is blank or a comment, or is refused. It's only
-  refused if it isn't a time within the limits, or is a frame too many.
-- Every line that's read is parsed in that way. There's no report if one was refused, or if the input
-  couldn't be read to its end.
-- The report uses the options that were given. If they're valid, the program exits with 0 just when
-  it wrote the whole report.
 
-For an edit list, down to the bytes that are printed:
+For an edit list as it's printed:
 - It has the report's stretches. Each follows RATE if that fits, or else the lowest standard rate that
   does, or else its own, with an offset that gives back every timestamp.
 - Each frame goes at the place that NOTES.md gives it, by exact fractions.
@@ -192,21 +188,27 @@ For an edit list, down to the bytes that are printed:
   A start that the timeline doesn't have, or drop-frame at another rate, gets no edit list.
 - A clip that kept RATE, at a tick or more a frame, and lost nothing, is one `play` line of all its
   frames.
-- What's said above about the input, the options and exiting with 0 holds for an edit list too.
 
-Within the limits above, parsing a line, finding the stretches and writing the report or the edit list
-can't overflow, panic or loop forever. That leaves out running out of memory, the count of input lines, which would
-overflow after 2^63 of them, and the library code that reads the options and the input.
+For both:
+- Each line of input that isn't blank or a comment adds the number that's on it, or is refused. It's
+  only refused if it isn't a time within the limits, or is a frame too many.
+- There's no report or edit list if a line was refused, or if the input couldn't be read to its end.
+- Once the options have been read, they're used unchanged, and the program exits with 0 just when it
+  wrote the whole report or edit list.
+- Within the limits above, parsing a line, finding the stretches and writing the answer can't overflow,
+  panic or loop forever. That leaves out running out of memory, an input of 2^63 lines, and the library
+  code that reads the options and the input.
 
 **Only tested:**
 - The lines `rate`, `offset`, `possible rates` and `also fits`: that they're there, and show the right
   numbers. The proofs stop at the exact fractions behind them.
-- Which offset is chosen, of those that fit, and that the table has the right standard rates.
+- Which offset is chosen, of those that fit, and that the list of standard rates is right.
 - That a timeline's stretches have the very offsets that the report gives, and that a lone frame's exact
   time is its timestamp.
-- Which names `--timeline` takes, and that `--start` takes every well-formed timecode.
-- That main reads the file that was named, and reports on the times that it parsed whenever there are
-  some. Also its messages and other exit codes.
+- Reading the options: what each flag sets, the defaults, which rate each `--timeline` name stands for,
+  and that `--start` takes every well-formed timecode.
+- That the named file is the one that's read, that its times are handed on unchanged, and that good
+  input always gets an answer. Also the error messages, and the exit codes other than 0.
 - Speed and memory.
 
 test/model.py works out whole reports and edit lists with Python's fractions and compares them byte for byte, and
