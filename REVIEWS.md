@@ -28,9 +28,9 @@ Each of these follows the rules in README.md and NOTES.md, but could hurt a user
    `0 120 40 80 240 160 200 360 280 320`, take 18 places, so the picture falls ever further behind the
    original sound. Should the totals say how many timestamps went backward?
 3. **`--snap` can pick a standard rate that isn't the camera's, even on perfect timestamps.** `seq 0 19`
-   with `-t 25 --snap` gives 24 fps, so the new times are uneven against the input's. At `-t 120`, 120 fps
-   becomes 120000/1001 in clips of up to 119 frames. The right rate is under `also fits`, but `-s times`
-   doesn't show that. Should the user be able to name the rate?
+   with `-t 25 --snap` gives 24 fps and not 25, and `seq 0 118` with `-t 120 --snap` gives 120000/1001 and
+   not 120. The right rate is under `also fits`, but the new times don't follow it, and `-s times` doesn't
+   show it. Should the user be able to name the rate?
 4. **A drop straight after a stretch's first frame gives a wrong rate.** `0 67 100 167 200 267` is 30 fps
    with every third frame lost, and comes out as three stretches at 15 fps, with no drops.
 5. **New times can step back, or begin below zero,** which a muxer may refuse. `0 33 67 100 133 133 166 200`
