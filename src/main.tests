@@ -286,6 +286,35 @@ test "a late frame stays in step, and a stray timestamp leaves a long hold" with
   )
 }
 
+test "jitter that passes for a drop loses no frame" with scenarios {
+  expect_report(
+    "--timeline 120",
+    "0 11 19 25 36 43 51 60 68",
+    """
+      00:00:00:00 play 1 to 9
+      timeline at 120 fps: length 9, held 0, skipped 0
+
+      """,
+  )
+}
+
+// Frames 7 and 13 each come after a drop, but frame 13 is just 0.6 of a place from the next place.
+test "a real drop only leaves a hold if the next place is too far off" with scenarios {
+  expect_report(
+    "--timeline 25",
+    "0 40 80 144 184 224 304 344 384 1024 1064 1104 1184 1224",
+    """
+      00:00:00:00 play 1 to 6
+      00:00:00:06 hold 6 for 1
+      00:00:00:07 play 7 to 9
+      00:00:00:10 hold 9 for 16
+      00:00:01:01 play 10 to 14
+      timeline at 25 fps: length 31, held 17, skipped 0
+
+      """,
+  )
+}
+
 test "a clock that wraps plays on, and so does the timecode at midnight" with scenarios {
   expect_report(
     "--timeline 30000/1001 --start 23:59:59;27 -t 90000",
