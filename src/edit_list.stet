@@ -39,8 +39,8 @@ pub fn write(
     are_cuts_of(result.cuts, result.steps.map(step => step.place))
   }
 
-  // A clip that kept the rate is played whole.
-  claim if succeeds and given.is_kept_by(times) {
+  // A clip that kept the rate is played whole, and so is one that only has jitter.
+  claim if succeeds and (given.is_kept_by(times) or given.is_nearly_kept_by(times)) {
     result.cuts == [Cut { place: 0, first: 1, last: times.size }]
   }
 
@@ -67,6 +67,10 @@ pub fn write(
     invariant cutter.places == steps.map(step => step.place)
     invariant if settings.is_kept_by(times) {
       placer.is_steady(times) and cutter.ended == [] and cutter.open.first == 1
+    }
+
+    invariant if settings.is_nearly_kept_by(times) {
+      placer.is_in_step(times) and cutter.ended == [] and cutter.open.first == 1
     }
 
     invariant has_written(pending, cut_lines(cutter.ended, labels))

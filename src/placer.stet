@@ -66,6 +66,9 @@ pub fn Placer.advance(edit self, times: [Time]) {
   }
 
   claim if (old self).is_steady(times) { @is_steady(times) }
+  claim if @settings.is_nearly_kept_by(times) and (old self).is_in_step(times) {
+    @is_in_step(times)
+  }
 
   previous = @stretch.frames[@at]
   @at += 1

@@ -1,3 +1,4 @@
+import random
 import ./clips { recording }
 import ./frames { max_time }
 import ./standards { standard_rates }
@@ -56,6 +57,29 @@ test "a clip that kept the timeline's rate stays in step" (halves: Halves, from:
     for ticks in [frames.ceil_div(rate.seconds), 1000, 90_000] {
       times = recording(frames, rate.seconds, ticks, from, Int(from) + 50)
       expect places(rate.text(), times, ticks, halves) == List.filled_by(50, n => i128(n))
+    }
+  }
+}
+
+test "jitter of up to 0.7 of a place, less half a tick, moves no frame" (
+  seed: u64,
+  halves: Halves,
+) {
+  var rng = random.new(seed)
+  for (frames, seconds) in standard_rates {
+    rate = TimelineRate { frames, seconds: Int(seconds) }
+    for ticks in [600, 1000, 90_000] {
+      // These are in tenths of a tick, over `frames`.
+      place = 10 * rate.seconds * ticks
+      jitter = 7 * rate.seconds * ticks - 5 * frames
+      var times: List<Time> = [rng.between(-1000, 1000)]
+      for n in 1..40 {
+        earliest = max(times[0] + (n * place - jitter).ceil_div(10 * frames), times[n - 1])
+        latest = times[0] + (n * place + jitter) / (10 * frames)
+        times.push(earliest + rng.below(latest - earliest + 1))
+      }
+
+      expect places(rate.text(), times, ticks, halves) == List.filled_by(40, n => i128(n))
     }
   }
 }

@@ -99,3 +99,18 @@ pub spec fn Placer.is_steady(self, times: [Time]) -> Bool {
     and @origin.time == @stretch.frames[0].time
     and @place == @at
 }
+
+// Whether the clip never goes backward, and its timestamps, counted from the first, are each within
+// 0.7 of a place, less half a tick, of consecutive places.
+pub spec fn Settings.is_nearly_kept_by(self, times: [Time]) -> Bool {
+  place = @rate.seconds * @ticks
+  tick = @rate.frames
+  (every at in 1..times.size { times[at - 1] <= times[at] }) and every at in 0..times.size {
+    10 * ((times[at] - times[0]) * tick - at * place).abs() <= 7 * place - 5 * tick
+  }
+}
+
+// Whether every frame so far has gone straight after the one before it, and none went backward.
+pub spec fn Placer.is_in_step(self, times: [Time]) -> Bool {
+  @origin.place == 0 and times.first() == @origin.time and @place == @done + @at
+}
