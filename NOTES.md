@@ -34,7 +34,8 @@ frame's, and from then on places are counted from that place and that timestamp.
 9. An edit list's lines cover every place once, in order, each with the right timecode. Every frame is
    played once, in order, or counted as skipped.
 10. A clip that kept RATE, at a tick or more a frame, and lost nothing, is one `play` line of all its
-    frames.
+    frames. So is one that never goes backward, and whose timestamps, counted from the first, are each
+    within 0.7 of a place, less half a tick, of consecutive places.
 
 `--snap` may give a stretch a standard rate in place of its *own*, which is the one that it has without.
 
@@ -66,9 +67,10 @@ frame's, and from then on places are counted from that place and that timestamp.
 - On a timeline, stretches and likely drops are the report's. A stretch's exact times follow RATE if it
   fits, or else the lowest standard rate that fits, or else its own, with the offset that the report
   gives for that rate. A lone frame's exact time is its timestamp.
-- A frame that isn't the first, and doesn't go backward, goes one place after the previous frame, plus
-  any likely drops between them, if that's at most 0.7 of a place from its exact time. Otherwise it goes
-  to the nearest place, with halves going up, but never before the previous frame's.
+- A frame that isn't the first, and doesn't go backward, goes one place after the previous frame if
+  that's at most 0.7 of a place from its exact time, even after a likely drop, real or not. Otherwise it
+  leaves room for the likely drops between them, if that place is within 0.7. Failing that, it goes to
+  the nearest place, with halves going up, but never before the previous frame's.
 - Where frames share a place, the last is shown and the others are skipped. An empty place holds the
   frame before it. The timeline ends at the last frame's place.
 - A rate or a start has to be written just as it would be printed, apart from the three rates' short

@@ -113,9 +113,10 @@ Each line but the last begins with its first place's timecode. A `play` line is 
 consecutive frames, at consecutive places, as there is, and a `hold` line covers a whole gap. Frames are
 numbered as in the report. The last line counts places, held places and skipped frames.
 
-A frame goes straight after the one before it, leaving room for likely drops, unless that's more than
-0.7 of a place from its exact time. So jitter doesn't become stutter, and sound stays in sync. After a
-timestamp that goes backward, the clip plays straight on. NOTES.md has the rules in full.
+A frame goes straight after the one before it, unless that's more than 0.7 of a place from its exact
+time. Then it leaves room for likely drops, or failing that goes to the nearest place. So jitter of up
+to 0.7 of a place, less half a tick, doesn't become stutter, and sound stays in sync. After a timestamp
+that goes backward, the clip plays straight on. NOTES.md has the rules in full.
 
 RATE is a standard rate: `24`, `25`, `30`, `48`, `50`, `60`, `100`, `120`, `24000/1001` (or `23.976`),
 `30000/1001` (or `29.97`), `48000/1001`, `60000/1001` (or `59.94`) or `120000/1001`. `-t` and `--halves`
@@ -187,7 +188,8 @@ For an edit list as it's printed:
 - Each line's timecode is the one that's reached by counting labels from the start, one for each place.
   A start that the timeline doesn't have, or drop-frame at another rate, gets no edit list.
 - A clip that kept RATE, at a tick or more a frame, and lost nothing, is one `play` line of all its
-  frames.
+  frames. So is one that never goes backward, and whose timestamps, counted from the first, are each
+  within 0.7 of a place, less half a tick, of consecutive places.
 
 For both:
 - Each line of input that isn't blank or a comment adds the number that's on it, or is refused. It's

@@ -87,15 +87,21 @@ pub fn Placer.advance(edit self, times: [Time]) {
   }
 
   dropped = if @at == 0 { 0 } else { frame.slot - previous.slot - 1 }
-  in_step = @place + 1 + dropped - @origin.place
+  next = @place + 1 - @origin.place
   proof span_is_limited(@settings, @place - @origin.place, previous.time - @origin.time)
   prove if (old self).is_steady(times) {
-    is_near(in_step, @settings.position(@timing.clock(), frame.slot, @origin.time))
+    is_near(next, @settings.position(@timing.clock(), frame.slot, @origin.time))
   } by {
-    steady_is_near(@settings, @timing, @origin.time, in_step)
+    steady_is_near(@settings, @timing, @origin.time, next)
   }
 
-  settled = @settings.settle(in_step, @timing, frame, @origin.time)
+  prove if @settings.is_nearly_kept_by(times) and (old self).is_in_step(times) {
+    is_near(next, @settings.position(@timing.clock(), frame.slot, @origin.time))
+  } by {
+    jitter_is_near(@settings, @timing.clock(), frame, @origin.time, next)
+  }
+
+  settled = @settings.settle(next, next + dropped, @timing, frame, @origin.time)
   proof span_is_limited(@settings, settled, frame.time - @origin.time)
   proof later_is_in_sync(
     @settings,
@@ -107,18 +113,39 @@ pub fn Placer.advance(edit self, times: [Time]) {
   @place = max(@place, @origin.place + settled)
 }
 
-// Returns `in_step` if that's at most 0.7 of a place from the frame's exact time, and otherwise the
-// nearest place, with halves going up. Both count from the place that stands for `since`.
-fn Settings.settle(self, in_step: i128, timing: Timing, frame: Frame, since: Time) -> i128 {
-  proved require timing.clock().stamps(frame.slot, frame.time, :either), 0 < in_step <= 2 * max_span
+// Returns the first of `next` and `after_drops` that's at most 0.7 of a place from the frame's
+// exact time, or else the nearest place, with halves going up. All count from the place that stands
+// for `since`.
+fn Settings.settle(
+  self,
+  next: i128,
+  after_drops: i128,
+  timing: Timing,
+  frame: Frame,
+  since: Time,
+) -> i128 {
+  proved require timing.clock().stamps(frame.slot, frame.time, :either)
+  proved require 0 < next <= after_drops <= 2 * max_span
   spec exact = @position(timing.clock(), frame.slot, since)
-  claim result == if is_near(in_step, exact) { in_step } else { nearest(exact) }
+  claim result
+    == if is_near(next, exact) {
+      next
+    } else if is_near(after_drops, exact) {
+      after_drops
+    } else {
+      nearest(exact)
+    }
+
   claim @is_in_sync(result, frame.time - since)
 
   // In these units, a tenth of a place is whole, so the rounding can't change a comparison.
   (down, up) = timing.elapsed(frame, since, u32(10 * @rate.frames))
   tenth = @rate.seconds * @ticks
-  proof rounding_changes_nothing(exact, timing.clock().scale, tenth, down, up, in_step)
-  if (10 * in_step - 7) * tenth <= down and up <= (10 * in_step + 7) * tenth { return in_step }
+  proof rounding_changes_nothing(exact, timing.clock().scale, tenth, down, up, next)
+  proof rounding_changes_nothing(exact, timing.clock().scale, tenth, down, up, after_drops)
+  for place in [next, after_drops] {
+    if (10 * place - 7) * tenth <= down and up <= (10 * place + 7) * tenth { return place }
+  }
+
   (down + 5 * tenth).floor_div(10 * tenth)
 }

@@ -58,3 +58,16 @@ proof fn steady_is_near(settings: Settings, timing: Timing, first_time: Int, slo
   spec shift = clock.start - first_time * clock.scale
   prove exact.numerator == slot * exact.denominator + shift * settings.rate.frames
 }
+
+// A frame's exact time is within half a tick of its timestamp, whichever clock it follows.
+proof fn jitter_is_near(
+  settings: Settings,
+  clock: SteadyClock,
+  frame: Frame,
+  since: Int,
+  place: Int,
+) {
+  require clock.stamps(frame.slot, frame.time, :either)
+  require settings.is_jitter(place, frame.time - since)
+  claim is_near(place, settings.position(clock, frame.slot, since))
+}

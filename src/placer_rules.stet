@@ -71,11 +71,13 @@ spec fn Placer.is_placed_after(self, previous: Placer, dropped: Int) -> Bool {
   }
 
   exact = @settings.position(@timing.clock(), @frame().slot, @origin.time)
-  in_step = previous.place + 1 + dropped
+  next = previous.place + 1
   @origin == previous.origin
     and @place
-      == if is_near(in_step - @origin.place, exact) {
-        in_step
+      == if is_near(next - @origin.place, exact) {
+        next
+      } else if is_near(next + dropped - @origin.place, exact) {
+        next + dropped
       } else {
         max(@origin.place + nearest(exact), previous.place)
       }
@@ -100,14 +102,18 @@ pub spec fn Placer.is_steady(self, times: [Time]) -> Bool {
     and @place == @at
 }
 
-// Whether the clip never goes backward, and its timestamps, counted from the first, are each within
-// 0.7 of a place, less half a tick, of consecutive places.
-pub spec fn Settings.is_nearly_kept_by(self, times: [Time]) -> Bool {
+// Whether so many places are within 0.7 of a place, less half a tick, of so many ticks.
+spec fn Settings.is_jitter(self, places: Int, ticks: Int) -> Bool {
   place = @rate.seconds * @ticks
   tick = @rate.frames
-  (every at in 1..times.size { times[at - 1] <= times[at] }) and every at in 0..times.size {
-    10 * ((times[at] - times[0]) * tick - at * place).abs() <= 7 * place - 5 * tick
-  }
+  10 * (places * place - ticks * tick).abs() <= 7 * place - 5 * tick
+}
+
+// Whether the clip never goes backward, and its timestamps, counted from the first, are at
+// consecutive places but for jitter.
+pub spec fn Settings.is_nearly_kept_by(self, times: [Time]) -> Bool {
+  (every at in 1..times.size { times[at - 1] <= times[at] })
+    and every at in 0..times.size { @is_jitter(at, times[at] - times[0]) }
 }
 
 // Whether every frame so far has gone straight after the one before it, and none went backward.

@@ -164,9 +164,8 @@ def find_places(times, ticks, rate, either):
             since = times[at]
         else:
             exact = origin + (moment - since) * rate / ticks
-            place = places[-1] + 1 + dropped
-            if abs(place - exact) > Fraction(7, 10):
-                place = max(rounded(exact), places[-1])
+            near = [p for p in (places[-1] + 1, places[-1] + 1 + dropped) if abs(p - exact) <= Fraction(7, 10)]
+            place = near[0] if near else max(rounded(exact), places[-1])
         assert abs(since + (place - origin) * ticks / rate - times[at]) <= 7 * ticks / rate / 10 + HALF
         places.append(place)
     return places
