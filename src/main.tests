@@ -315,6 +315,48 @@ test "a real drop only leaves a hold if the next place is too far off" with scen
   )
 }
 
+test "an hour at one tick a frame is held where its frame was lost" with scenarios {
+  times = List.filled_by(90_000, n => "{if n < 30_000 { n } else { n + 1 }}").join(" ")
+  expect_report("-t 25 --timeline 25", times, """
+    00:00:00:00 play 1 to 30000
+    00:20:00:00 hold 30000 for 1
+    00:20:00:01 play 30001 to 90000
+    timeline at 25 fps: length 90001, held 1, skipped 0
+
+    """)
+}
+
+test "where a tick is a place, each frame goes at its timestamp's" with scenarios {
+  expect_report(
+    "-t 25 --timeline 25",
+    "0 1 2 4 5 6 7 8 9 10 11 12 13 14 15 15 16 100 101 7 8 10",
+    """
+      00:00:00:00 play 1 to 3
+      00:00:00:03 hold 3 for 1
+      00:00:00:04 play 4 to 14
+      00:00:00:15 play 16 to 17
+      00:00:00:17 hold 17 for 83
+      00:00:04:00 play 18 to 21
+      00:00:04:04 hold 21 for 1
+      00:00:04:05 play 22
+      timeline at 25 fps: length 106, held 85, skipped 1
+
+      """,
+  )
+}
+
+test "with either, a missing tick can pass for halves that went both ways" with scenarios {
+  expect_report(
+    "-t 25 --timeline 25 --halves either",
+    "0 1 2 4 5 6 7",
+    """
+      00:00:00:00 play 1 to 7
+      timeline at 25 fps: length 7, held 0, skipped 0
+
+      """,
+  )
+}
+
 test "a clock that wraps plays on, and so does the timecode at midnight" with scenarios {
   expect_report(
     "--timeline 30000/1001 --start 23:59:59;27 -t 90000",
