@@ -41,6 +41,11 @@ pub type Placer {
   claim @origin.place <= @place <= (@done + @at) * max_span
   // Sound stays in sync.
   claim @settings.is_in_sync(@place - @origin.place, @stretch.frames[@at].time - @origin.time)
+  // Where a tick is one place and halves go up, a frame is at its timestamp's place.
+  claim if @settings.rate.frames == @settings.ticks * @settings.rate.seconds
+      and @settings.halves == :up {
+        @place - @origin.place == @stretch.frames[@at].time - @origin.time
+      }
 
 // Begins with the clip's first frame.
 pub fn Placer.new(times: [Time], settings: Settings) -> Placer {

@@ -84,6 +84,19 @@ test "jitter of up to 0.7 of a place, less half a tick, moves no frame" (
   }
 }
 
+test "where a tick is a place, the places step as the timestamps do" (seed: u64) {
+  var rng = random.new(seed), times: List<Time> = [0], expected: List<i128> = [0]
+  for n in 0..200 {
+    step = if rng.below(20) == 0 { rng.between(-3, 6) } else { 1 }
+    times.push(times[n] + step)
+    expected.push(expected[n] + if step < 0 { 1 } else { step })
+  }
+
+  for (frames, seconds) in standard_rates {
+    if seconds == 1 { expect places("{frames}", times, frames) == expected }
+  }
+}
+
 test "a minute of shaky 29.97 footage stutters just twice at 30 fps" {
   times = recording(30000, 1001, 1000, 0, 1798)
   shaky = List<Time>.filled_by(times.size, n => times[n] + [0, 1, -1, 0, -1, 1, 1][n * n % 11 % 7])
