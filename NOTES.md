@@ -36,11 +36,13 @@ frame's, and from then on places are counted from that place and that timestamp.
 10. A clip that kept RATE, at a tick or more a frame, and lost nothing, is one `play` line of all its
     frames. So is one that never goes backward, and whose timestamps, counted from the first, are each
     within 0.7 of a place, less half a tick, of consecutive places.
+11. Where a tick is exactly one place and halves are `up`, every frame is at its timestamp's place,
+    whatever its exact time. That comes before the rule for placing frames below.
 
 `--snap` may give a stretch a standard rate in place of its *own*, which is the one that it has without.
 
-11. Snapping never changes where a stretch begins or ends, or which frames are called dropped.
-12. Without `--snap`, nothing is snapped, and no time is spent on it.
+12. Snapping never changes where a stretch begins or ends, or which frames are called dropped.
+13. Without `--snap`, nothing is snapped, and no time is spent on it.
 
 ## Other rules
 - If several whole rates fit, the lowest is the stretch's own.

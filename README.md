@@ -118,6 +118,9 @@ time. Then it leaves room for likely drops, or failing that goes to the nearest 
 to 0.7 of a place, less half a tick, doesn't become stutter, and sound stays in sync. After a timestamp
 that goes backward, the clip plays straight on. NOTES.md has the rules in full.
 
+Where a tick is exactly one place, as in an AVI file with `-t 25 --timeline 25`, each frame simply goes
+at its timestamp's place, unless `--halves either` is given. So a hold comes just where a frame was lost.
+
 RATE is a standard rate: `24`, `25`, `30`, `48`, `50`, `60`, `100`, `120`, `24000/1001` (or `23.976`),
 `30000/1001` (or `29.97`), `48000/1001`, `60000/1001` (or `59.94`) or `120000/1001`. `-t` and `--halves`
 apply, and `-n`, `-s` and `--snap` make no difference.
@@ -137,9 +140,13 @@ With `--halves either`, a timestamp that's really one tick late can pass for a h
 is one stretch at 25 fps, with an offset of half a tick and four halves rounded down.
 
 A slower rate that fits with nothing dropped wins over a drop. So if a tick is about as long as a
-frame, a drop can be missed: `0 1 2 3 5 6 7` at 25 ticks a second is 19 fps. And any two frames in
-order fit some rate, so a drop straight after a stretch's first frame shows as a stretch of two slow
-frames: `0 67 100 167 200 267` comes out in pairs at 15 fps. NOTES.md says which gaps count as drops.
+frame, a drop can be missed: `0 1 2 3 5 6 7` at 25 ticks a second is 19 fps. With `--timeline 25` its hold
+is still in the right place, but with `--halves either`, or on another timeline, the hold can come late
+or be missed.
+
+Any two frames in order fit some rate, so a drop straight after a stretch's first frame shows as a
+stretch of two slow frames: `0 67 100 167 200 267` comes out in pairs at 15 fps. NOTES.md says which gaps
+count as drops.
 
 A new time is never held back or clamped. It may step back at a repeated timestamp: in
 `0 33 67 100 133 133 166 200`, the two 133s become 12000 and 11970. A first time of 0 may fall just
@@ -180,7 +187,8 @@ For the report as it's printed, apart from the four lines under Only tested:
 For an edit list as it's printed:
 - It has the report's stretches. Each follows RATE if that fits, or else the lowest standard rate that
   does, or else its own, with an offset that gives back every timestamp.
-- Each frame goes at the place that NOTES.md gives it, by exact fractions.
+- Each frame goes at the place that NOTES.md gives it, by exact fractions. Where a tick is one place and
+  halves go up, that's its timestamp's place.
 - Sound stays in sync: no frame's place is further from its timestamp than 0.7 of a place plus half a
   tick, counting from the first frame, or from the latest that went backward.
 - The lines cover every place once, in order, and no `play` line could be longer. Every frame is played

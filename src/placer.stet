@@ -12,6 +12,12 @@ import ./timing { Timing }
 
 pub data Settings { rate: TimelineRate, ticks: TicksPerSecond, halves: Halves }
 
+// Whether a tick is one place, and halves go up. Then a clip at the timeline's rate steps by
+// exactly a tick, so any other step shows just where frames were lost or added.
+fn Settings.ticks_are_places(self) -> Bool {
+  @halves == :up and @rate.frames == @ticks * @rate.seconds
+}
+
 // A place, and the timestamp that it stands for.
 pub data Origin { place: Place, time: Time }
 
@@ -88,6 +94,16 @@ pub fn Placer.advance(edit self, times: [Time]) {
   if frame.time < previous.time {
     @place += 1
     @origin = Origin { place: @place, time: frame.time }
+    return
+  }
+
+  if @settings.ticks_are_places() {
+    prove if (old self).is_steady(times) { frame.time == previous.time + 1 } by {
+      steady_ticks_are_slots(@timing, previous, frame)
+    }
+
+    proof ticks_leave_no_jitter(@settings, @done + @at, frame.time - @origin.time)
+    @place += frame.time - previous.time
     return
   }
 

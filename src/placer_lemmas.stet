@@ -71,3 +71,16 @@ proof fn jitter_is_near(
   require settings.is_jitter(place, frame.time - since)
   claim is_near(place, settings.position(clock, frame.slot, since))
 }
+
+// At one tick a frame, every frame is rounded by the same amount.
+proof fn steady_ticks_are_slots(timing: Timing, from: Frame, to: Frame) {
+  require timing.rate.frames == timing.ticks_per_second * timing.rate.seconds
+  require timing.clock().stamps(from.slot, from.time, :up),
+    timing.clock().stamps(to.slot, to.time, :up)
+  claim to.time - from.time == to.slot - from.slot
+}
+
+proof fn ticks_leave_no_jitter(settings: Settings, places: Int, ticks: Int) {
+  require settings.ticks_are_places()
+  claim if settings.is_jitter(places, ticks) { places == ticks }
+}

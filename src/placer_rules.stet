@@ -70,6 +70,10 @@ spec fn Placer.is_placed_after(self, previous: Placer, dropped: Int) -> Bool {
       and @origin.time == @frame().time
   }
 
+  if @settings.rate.frames == @settings.ticks * @settings.rate.seconds and @settings.halves == :up {
+    return @origin == previous.origin and @place == @origin.place + @frame().time - @origin.time
+  }
+
   exact = @settings.position(@timing.clock(), @frame().slot, @origin.time)
   next = previous.place + 1
   @origin == previous.origin

@@ -162,6 +162,8 @@ def find_places(times, ticks, rate, either):
         if at == 0 or times[at] < times[at - 1]:
             place = origin = places[-1] + 1 if places else 0
             since = times[at]
+        elif ticks == rate and not either:
+            place = origin + times[at] - since
         else:
             exact = origin + (moment - since) * rate / ticks
             near = [p for p in (places[-1] + 1, places[-1] + 1 + dropped) if abs(p - exact) <= Fraction(7, 10)]
