@@ -37,7 +37,7 @@ timeline at 25 fps: length 500000000, held 0, skipped 0' ] || { echo "$list"; ex
 # The longest timeline there can be: the times swing from one limit to the other, in whole seconds.
 totals=$(yes -- '-4000000000000000000
 4000000000000000000' | head -n 500000000 | "$PROGRAM" --ticks 1 --timeline 120 | tail -n 1)
-[ "$totals" = 'timeline at 120 fps: length 240000000000000000000250000000, held 239999999999999999999750000000, skipped 0' ] ||
+[ "$totals" = 'timeline at 120 fps: length 240000000000000000000250000000, held 239999999999999999999750000000, skipped 0, backward 249999999' ] ||
   { echo "$totals"; exit 1; }
 
 code=0

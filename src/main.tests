@@ -339,7 +339,7 @@ test "where a tick is a place, each frame goes at its timestamp's" with scenario
       00:00:04:00 play 18 to 21
       00:00:04:04 hold 21 for 1
       00:00:04:05 play 22
-      timeline at 25 fps: length 106, held 85, skipped 1
+      timeline at 25 fps: length 106, held 85, skipped 1, backward 1
 
       """,
   )
@@ -357,6 +357,24 @@ test "with either, a missing tick can pass for halves that went both ways" with 
   )
 }
 
+test "frames in decoding order are counted as going backward" with scenarios {
+  expect_report(
+    "--timeline 25",
+    "0 120 40 80 240 160 200 360 280 320",
+    """
+      00:00:00:00 play 1
+      00:00:00:01 hold 1 for 2
+      00:00:00:03 play 2 to 4
+      00:00:00:06 hold 4 for 3
+      00:00:00:09 play 5 to 7
+      00:00:00:12 hold 7 for 3
+      00:00:00:15 play 8 to 10
+      timeline at 25 fps: length 18, held 8, skipped 0, backward 3
+
+      """,
+  )
+}
+
 test "a clock that wraps plays on, and so does the timecode at midnight" with scenarios {
   expect_report(
     "--timeline 30000/1001 --start 23:59:59;27 -t 90000",
@@ -365,7 +383,7 @@ test "a clock that wraps plays on, and so does the timecode at midnight" with sc
       23:59:59;27 play 1 to 5
       00:00:00;02 hold 5 for 1
       00:00:00;03 play 6 to 7
-      timeline at 30000/1001 fps: length 8, held 1, skipped 0
+      timeline at 30000/1001 fps: length 8, held 1, skipped 0, backward 1
 
       """,
   )
