@@ -45,7 +45,7 @@ pub fn write(
   }
 
   // It prints those, and their totals, and nothing else.
-  claim if succeeds { io.printed() == result.text(labels) }
+  claim if succeeds { io.printed() == result.text(times, labels) }
 
   // It only fails if its output is lost.
   claim fails == (io.write_stdout failed _)

@@ -14,11 +14,18 @@ spec fn are_steps_of(steps: [Placer], times: [Time], settings: Settings) -> Bool
     }
 }
 
-spec fn EditList.text(self, labels: Labels) -> [u8] {
+spec fn EditList.text(self, times: [Time], labels: Labels) -> [u8] {
   last = @cuts.last() else return []
   held = @cuts.sum(cut => cut.held)
   skipped = @steps.size - @cuts.sum(cut => cut.played())
-  cut_lines(@cuts, labels) + totals(labels, last.end(), held, skipped)
+  cut_lines(@cuts, labels)
+    + totals(labels, last.end(), held, skipped, backward_in(times, times.size))
+}
+
+// How many of the first `count` timestamps are less than the one just before.
+spec fn backward_in(times: [Time], count: Int) -> Int {
+  if not 2 <= count <= times.size { return 0 }
+  backward_in(times, count - 1) + if times[count - 1] < times[count - 2] { 1 } else { 0 }
 }
 
 spec fn cut_lines(cuts: [Cut], labels: Labels) -> [u8] { cuts.flat_map(cut => lines(cut, labels)) }
@@ -34,10 +41,13 @@ spec fn label(labels: Labels, place: Int) -> [u8] {
   labels.start.after(place, labels.rate).written()
 }
 
-spec fn totals(labels: Labels, length: Int, held: Int, skipped: Int) -> [u8] {
+spec fn totals(labels: Labels, length: Int, held: Int, skipped: Int, backward: Int) -> [u8] {
   rate = labels.rate
   over = if rate.seconds == 1 { "".bytes } else { "/{rate.seconds}".bytes }
+  warning = if backward == 0 { "".bytes } else { ", backward {backward}".bytes }
   "timeline at {rate.frames}".bytes
     + over
-    + " fps: length {length}, held {held}, skipped {skipped}\n".bytes
+    + " fps: length {length}, held {held}, skipped {skipped}".bytes
+    + warning
+    + ['\n']
 }

@@ -198,7 +198,9 @@ def edit_list(times, ticks, rate, start, mark, either):
             yield f"{timecode(start + end, rate, mark)} hold {last} for {place - end}"
         end, last = place + len(run), run[-1][1]
         yield f"{timecode(start + place, rate, mark)} play {first}" + f" to {last}" * (last > first)
-    yield f"timeline at {rate} fps: length {end}, held {end - len(shown)}, skipped {len(times) - len(shown)}"
+    totals = f"length {end}, held {end - len(shown)}, skipped {len(times) - len(shown)}"
+    backward = sum(later < earlier for earlier, later in zip(times, times[1:]))
+    yield f"timeline at {rate} fps: {totals}" + f", backward {backward}" * (backward > 0)
 
 
 def make_clip(rng, ticks, either):
@@ -265,7 +267,7 @@ for either in [False] * 400 + [True] * 400:
     assert subprocess.check_output(command + ["--snap"], input="\n".join(map(str, clip)), text=True) == expected
     seen += expected
 
-for words in [" to ", " hold ", "00:01:00;02", "00:01:00;04", ":119 ", "held 0, skipped 0"]:
+for words in [" to ", " hold ", "00:01:00;02", "00:01:00;04", ":119 ", "held 0, skipped 0\n", ", backward 2\n"]:
     assert words in seen, words
 
 for either in [False] * 400 + [True] * 400:
