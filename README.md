@@ -113,6 +113,13 @@ Each line but the last begins with its first place's timecode. A `play` line is 
 consecutive frames, at consecutive places, as there is, and a `hold` line covers a whole gap. Frames are
 numbered as in the report. The last line counts places, held places and skipped frames.
 
+If any timestamps are less than the one just before, the last line ends with their count, as in
+`skipped 0, backward 3`. Each is taken as the start of a new recording, and that's right if recordings
+were joined or the clock wrapped. But it can also mean a stray timestamp, a file that was cut off inside
+its last number, or frames in decoding order, and then the edit list is wrong:
+`0 120 40 80 240 160 200 360 280 320` takes 18 places at 25 fps. Frames in decoding order need sorting
+first, as by `sort -n`.
+
 A frame goes straight after the one before it, unless that's more than 0.7 of a place from its exact
 time. Then it leaves room for likely drops, or failing that goes to the nearest place. So jitter of up
 to 0.7 of a place, less half a tick, doesn't become stutter, and sound stays in sync. After a timestamp
@@ -134,7 +141,7 @@ have, drop-frame at other rates, and `--start` without `--timeline` are bad opti
 ## Limits
 One stray timestamp can leave a long hold on a timeline, since it looks just like a pause. At 25 fps,
 `0 40 80 9000000120 160` holds its third frame for 225 million places. One that's too early does the
-same, at the frame after it. So look at `held` before you use an edit list.
+same, at the frame after it. So look at `held` and `backward` before you use an edit list.
 
 With `--halves either`, a timestamp that's really one tick late can pass for a half. `0 40 81 120 160`
 is one stretch at 25 fps, with an offset of half a tick and four halves rounded down.
@@ -192,7 +199,8 @@ For an edit list as it's printed:
 - Sound stays in sync: no frame's place is further from its timestamp than 0.7 of a place plus half a
   tick, counting from the first frame, or from the latest that went backward.
 - The lines cover every place once, in order, and no `play` line could be longer. Every frame is played
-  once, in order, or counted as skipped, and the other totals are right too.
+  once, in order, or counted as skipped, and the other totals are right too. They end with the count of
+  backward timestamps just when there are any.
 - Each line's timecode is the one that's reached by counting labels from the start, one for each place.
   A start that the timeline doesn't have, or drop-frame at another rate, gets no edit list.
 - A clip that kept RATE, at a tick or more a frame, and lost nothing, is one `play` line of all its

@@ -51,7 +51,7 @@ pub fn write(
   claim fails == (io.write_stdout failed _)
 
   settings = Settings { rate: labels.rate, ticks, halves }
-  var placer = Placer(times, settings), cutter = Cutter(), pending = List<u8>()
+  var placer = Placer(times, settings), cutter = Cutter(), pending = List<u8>(), backward = 0
   spec var steps: List<Placer> = [placer]
   for count in 1..times.size {
     invariant steps.size == count and steps[count - 1] == placer
@@ -74,7 +74,9 @@ pub fn write(
     }
 
     invariant has_written(pending, cut_lines(cutter.ended, labels))
+    invariant backward == backward_in(times, count) and 0 <= backward < count
 
+    if times[count] < times[count - 1] { backward += 1 }
     placer.advance(times)
     spec steps = steps + [placer]
     if cutter.add(placer.place) is some(cut) {
@@ -85,7 +87,9 @@ pub fn write(
 
   add_cut(edit pending, cutter.open, labels)
   pending.extend("timeline at {labels.rate} fps: length {placer.place + 1}, ")
-  pending.extend("held {cutter.held}, skipped {cutter.skipped}\n")
+  pending.extend("held {cutter.held}, skipped {cutter.skipped}")
+  if backward > 0 { pending.extend(", backward {backward}") }
+  pending.push('\n')
   io.write_stdout(pending)
   proof_only(EditList { steps, cuts: cutter.ended + [cutter.open] })
 }
