@@ -213,6 +213,33 @@ test "halves go up unless the option says either, and it takes no other name" wi
   })
 }
 
+test "the next recording neither makes a slower rate into drops nor hides a drop" with scenarios {
+  expect_report(
+    "-s stretches",
+    "0 40 80 120 160 200 280 360 440 520 0 40 80 120 200 0 100 200",
+    """
+      stretch 1: frames 1 to 6, ticks 0 to 200
+        rate: 25 fps
+        offset: 0 ticks
+        possible rates: 24.875621 to 25.125629 fps
+      stretch 2: frames 7 to 10, ticks 280 to 520
+        rate: 25/2 fps (12.500000)
+        offset: 280 ticks
+        possible rates: 12.448132 to 12.552302 fps
+      stretch 3: frames 11 to 15, ticks 0 to 200
+        rate: 25 fps
+        offset: 0 ticks
+        possible rates: 24.875621 to 25.125629 fps
+        likely dropped: 1 before frame 15
+      stretch 4: frames 16 to 18, ticks 0 to 200
+        rate: 10 fps
+        offset: 0 ticks
+        possible rates: 9.950248 to 10.050252 fps
+
+      """,
+  )
+}
+
 test "film with a drop and a repeat has a hold and a skip" with scenarios {
   expect_report(
     "--timeline 23.976 --start 01:00:00:00",
