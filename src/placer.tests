@@ -1,5 +1,5 @@
 import random
-import ./clips { recording }
+import ./clips { recording, two_recordings }
 import ./frames { max_time }
 import ./standards { standard_rates }
 
@@ -94,6 +94,16 @@ test "where a tick is a place, the places step as the timestamps do" (seed: u64)
 
   for (frames, seconds) in standard_rates {
     if seconds == 1 { expect places("{frames}", times, frames) == expected }
+  }
+}
+
+test "the next recording moves none of this one's frames" (seed: u64, halves: Halves) {
+  (first, second) = two_recordings(seed)
+  for rate in ["23.976", "25", "30", "60"] {
+    for ticks in [25, 1000, 1100] {
+      expect places(rate, first + second, ticks, halves)[..first.size]
+        == places(rate, first, ticks, halves)
+    }
   }
 }
 

@@ -1,6 +1,8 @@
 // Splits a clip into stretches, each of which follows one steady clock.
 must not panic
 
+part stretches_lemmas
+
 import ./corridor { Corridor }
 import ./drops
 import ./fraction { Fraction, Range, Ratio }

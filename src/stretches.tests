@@ -1,5 +1,5 @@
 import random
-import ./clips { film, recording }
+import ./clips { film, recording, two_recordings }
 import ./frames { max_time }
 import ./plain
 
@@ -184,6 +184,12 @@ test "stretches agree with the plain version" (seed: u64, coarse: Bool, halves: 
       expect plain.periods(frames + [next], halves) is none
     }
   }
+}
+
+test "two recordings have the stretches that each has alone" (seed: u64, halves: Halves) {
+  (first, second) = two_recordings(seed)
+  expect split(first + second, 1000, halves)
+    == split(first, 1000, halves) + split(second, 1000, halves)
 }
 
 fn preferring(times: [Time], frames: Int, seconds: u64) -> Timing {
