@@ -24,25 +24,27 @@ go either way, so a timestamp fits if it's at most half a tick off, and nothing 
    fall just below zero.
 7. A clip that kept one steady clock and lost nothing is one stretch with no drops. With `either`,
    that's so whichever way each of its halves went.
+8. Nothing from a backward timestamp onward changes the stretches, drops, new times or places of the
+   frames before it.
 
 A timeline's frames are *places*, 1/RATE seconds apart. The first frame goes at the first place, which
 stands for its timestamp. A frame whose timestamp goes backward takes the next place after the previous
 frame's, and from then on places are counted from that place and that timestamp.
 
-8. Sound stays in sync, however long the clip: counted in that way, no frame's place is further from
+9. Sound stays in sync, however long the clip: counted in that way, no frame's place is further from
    its timestamp than 0.7 of a place plus half a tick.
-9. An edit list's lines cover every place once, in order, each with the right timecode. Every frame is
-   played once, in order, or counted as skipped.
-10. A clip that kept RATE, at a tick or more a frame, and lost nothing, is one `play` line of all its
+10. An edit list's lines cover every place once, in order, each with the right timecode. Every frame is
+    played once, in order, or counted as skipped.
+11. A clip that kept RATE, at a tick or more a frame, and lost nothing, is one `play` line of all its
     frames. So is one that never goes backward, and whose timestamps, counted from the first, are each
     within 0.7 of a place, less half a tick, of consecutive places.
-11. Where a tick is exactly one place and halves are `up`, every frame is at its timestamp's place,
+12. Where a tick is exactly one place and halves are `up`, every frame is at its timestamp's place,
     whatever its exact time. That comes before the rule for placing frames below.
 
 `--snap` may give a stretch a standard rate in place of its *own*, which is the one that it has without.
 
-12. Snapping never changes where a stretch begins or ends, or which frames are called dropped.
-13. Without `--snap`, nothing is snapped, and no time is spent on it.
+13. Snapping never changes where a stretch begins or ends, or which frames are called dropped.
+14. Without `--snap`, nothing is snapped, and no time is spent on it.
 
 ## Other rules
 - If several whole rates fit, the lowest is the stretch's own.
@@ -57,7 +59,7 @@ frame's, and from then on places are counted from that place and that timestamp.
 - A gap is likely to be dropped frames only if the stretch would have lost no more frames than it
   had before the gap, and the old pace comes back: one of the next 8 steps is within half of the
   stretch's average step, or the clip ends with this frame. So a rate that halves starts a new
-  stretch.
+  stretch. A gap is judged as if the clip ended just before the next timestamp that goes backward.
 - Stretches are found from the first frame on, and neither their ends nor their drops are revised.
 - A time that goes backward starts a new stretch. A repeated time needn't, since frames can come
   faster than ticks.

@@ -175,6 +175,8 @@ For each stretch:
   that are there. No gap could have fewer, given the frames before it. A real drop can still be
   missed, as Limits says.
 - A clip that kept one steady clock, and lost nothing, is never split or said to have dropped a frame.
+- Nothing from a later backward timestamp onward changes where it ends, its drops, or its own rate and
+  offset.
 - With its drops, its possible rates are exactly the ones that fit. Its *own* rate, which it has without
   `--snap`, is the one of those with the smallest denominator, or the lowest if several are whole.
 - With `--snap`, it takes the standard rate that's nearest its own, or the lower at a tie, if that's
@@ -223,6 +225,8 @@ For both:
 - Which offset is chosen, of those that fit, and that the list of standard rates is right.
 - That a timeline's stretches have the very offsets that the report gives, and that a lone frame's exact
   time is its timestamp.
+- That nothing from a backward timestamp onward changes the places of the frames before it, or any
+  other rate's offset.
 - Reading the options: what each flag sets, the defaults, which rate each `--timeline` name stands for,
   and that `--start` takes every well-formed timecode.
 - That the named file is the one that's read, that its times are handed on unchanged, and that good
@@ -238,6 +242,7 @@ Each of these tries both settings of `--halves`, and the three scripts try `--sn
 | In src/ | |
 |-|-|
 | stretches.stet | Finds one stretch, snaps it, and states the main claims |
+| stretches_lemmas.stet | Proves that the next recording changes no stretch before it |
 | corridor.stet | Narrows the possible rates with two convex hulls, in constant time for each frame on average |
 | corridor_hulls.stet, corridor_lemmas.stet | Prove that it keeps no rate that doesn't fit, and loses none that does |
 | fraction.stet | Finds the simplest fraction in a range |

@@ -6,7 +6,14 @@ import ./frames { Frame, Slot, Time, max_frames }
 // follow it. This is the rule in NOTES.md, and it shares nothing with the code that it checks.
 pub spec fn is_likely(frames: [Frame], coming: [Time], slot: Int) -> Bool {
   lost = slot - frames.size
-  frames.size >= 2 and lost <= frames.size and (coming.size == 1 or pace_returns(frames, coming))
+  frames.size >= 2
+    and lost <= frames.size
+    and (not reaches(coming, 1) or pace_returns(frames, coming))
+}
+
+// Whether the clip gets as far as `at` without ending or going backward.
+spec fn reaches(coming: [Time], at: Int) -> Bool {
+  at < coming.size and every i in 1..=at { coming[i - 1] <= coming[i] }
 }
 
 // Whether one of the next 8 steps is from a half to one and a half times the average step.
@@ -15,7 +22,16 @@ spec fn pace_returns(frames: [Frame], coming: [Time]) -> Bool {
   last = frames[frames.size - 1]
   ticks = last.time - first.time
   any at in 1..coming.size {
-    at <= 8 and ticks <= 2 * (coming[at] - coming[at - 1]) * (last.slot - first.slot) <= 3 * ticks
+    at <= 8
+      and reaches(coming, at)
+      and ticks <= 2 * (coming[at] - coming[at - 1]) * (last.slot - first.slot) <= 3 * ticks
+  }
+}
+
+pub proof fn next_recording_is_ignored(frames: [Frame], coming: [Time], end: Int) {
+  require 0 < end < coming.size, coming[end] < coming[end - 1]
+  claim every slot: Int {
+    is_likely(frames, coming, slot) == is_likely(frames, coming[..end], slot)
   }
 }
 
@@ -34,7 +50,8 @@ pub fn latest_slot(frames: [Frame], coming: [Time]) -> Slot {
 
   first = frames[0]
   last = frames[frames.size - 1]
-  if coming.size > 1 and not resumes_pace(first, last, coming) { return last.slot + 1 }
+  goes_on = coming.size > 1 and coming[1] >= coming[0]
+  if goes_on and not resumes_pace(first, last, coming) { return last.slot + 1 }
 
   // A stretch can't lose more frames than it has had, since its clock isn't known well enough to
   // count them.
@@ -47,6 +64,7 @@ fn resumes_pace(first: Frame, last: Frame, coming: [Time]) -> Bool {
   slots = last.slot - first.slot
   for at in 1..min(coming.size, lookahead + 1) {
     step = coming[at] - coming[at - 1]
+    if step < 0 { break }  // That's the next recording, which says nothing about this one.
     if 2 * (i128(step) * slots - ticks).abs() <= ticks { return true }
   }
 

@@ -7,7 +7,12 @@ expect latest_before([160]) == 6
 
 // The old pace is back if a step is from 20 to 60 ticks.
 expect latest_before([160, 160 + each(20, 40, 60)]) == 6
-expect latest_before([160, 160 + each(-40, 0, 19, 61)]) == 3
+expect latest_before([160, 160 + each(0, 19, 61)]) == 3
+
+// A time that goes backward counts as the end of the clip, but one that's repeated doesn't.
+expect latest_before([160, 160 - each(1, 40)]) == 6
+expect latest_before([160, 240, 239, 279]) == 3
+expect latest_before([160, 240, 240, 280]) == 6
 
 // The average step is between slots, so earlier drops don't stretch it.
 const with_a_drop: List<Frame> = [

@@ -63,6 +63,9 @@ pub fn first_stretch(times: [Time], ticks_per_second: TicksPerSecond, halves: Ha
     }
   }
 
+  // Its offset depends on nothing but its frames and its rate.
+  claim fit(frames, ticks_per_second, result.timing.rate, halves) == result.timing
+
   // It ends only if no clock could include the next frame, even after likely drops.
   claim if count < times.size {
     is_ruled_out(frames, times[count], frames[count - 1].slot + 1, halves)

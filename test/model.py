@@ -31,6 +31,7 @@ def is_likely(frames, coming, slot):
         return False
     average = Fraction(frames[-1][1] - frames[0][1], frames[-1][0])
     steps = [later - earlier for earlier, later in zip(coming, coming[1:9])]
+    steps = list(itertools.takewhile(lambda step: step >= 0, steps))
     return not steps or any(abs(step - average) <= average / 2 for step in steps)
 
 
