@@ -402,6 +402,26 @@ test "frames in decoding order are counted as going backward" with scenarios {
   )
 }
 
+test "a perfect clip in whole seconds keeps its opening frames" with scenarios {
+  expect_report("-t 1 --timeline 25", List.filled_by(100, n => "{n / 25}").join(" "), """
+    00:00:00:00 play 1 to 100
+    timeline at 25 fps: length 100, held 0, skipped 0
+
+    """)
+}
+
+test "with two frames to a tick, each recording keeps its first frame" with scenarios {
+  expect_report(
+    "-t 25 --timeline 50",
+    "0 0 1 1 2 2 3 3 0 0 1 1 2 2",
+    """
+      00:00:00:00 play 1 to 14
+      timeline at 50 fps: length 14, held 0, skipped 0, backward 1
+
+      """,
+  )
+}
+
 test "a clock that wraps plays on, and so does the timecode at midnight" with scenarios {
   expect_report(
     "--timeline 30000/1001 --start 23:59:59;27 -t 90000",
