@@ -54,7 +54,8 @@ test "places don't have to fit in 64 bits" {
 test "a clip that kept the timeline's rate stays in step" (halves: Halves, from: u16) {
   for (frames, seconds) in standard_rates {
     rate = TimelineRate { frames, seconds: Int(seconds) }
-    for ticks in [frames.ceil_div(rate.seconds), 1000, 90_000] {
+    whole = frames.ceil_div(rate.seconds)
+    for ticks in [1, 10, whole - 1, whole, 1000, 90_000] {
       times = recording(frames, rate.seconds, ticks, from, Int(from) + 50)
       expect places(rate.text(), times, ticks, halves) == List.filled_by(50, n => i128(n))
     }

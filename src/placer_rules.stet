@@ -87,9 +87,9 @@ spec fn Placer.is_placed_after(self, previous: Placer, dropped: Int) -> Bool {
       }
 }
 
-// Whether the clip kept the timeline's rate, at a tick or more a frame, and lost nothing.
+// Whether the clip kept the timeline's rate and lost nothing.
 pub spec fn Settings.is_kept_by(self, times: [Time]) -> Bool {
-  @rate.frames <= @ticks * @rate.seconds and any clock: SteadyClock {
+  any clock: SteadyClock {
     clock.has_rate(Ratio { numerator: @rate.frames, denominator: @rate.seconds }, @ticks)
       and every at in 0..times.size { clock.stamps(at, times[at], @halves) }
   }
@@ -97,8 +97,7 @@ pub spec fn Settings.is_kept_by(self, times: [Time]) -> Bool {
 
 // Whether it's going through such a clip at one place for each frame.
 pub spec fn Placer.is_steady(self, times: [Time]) -> Bool {
-  @settings.rate.frames <= @settings.ticks * @settings.rate.seconds
-    and @timing.rate == @settings.rate.rate()
+  @timing.rate == @settings.rate.rate()
     and @stretch.frames.size == times.size
     and (every at, frame in @stretch.frames { frame.slot == at })
     and @origin.place == 0
