@@ -27,16 +27,17 @@ go either way, so a timestamp fits if it's at most half a tick off, and nothing 
 8. Nothing from a backward timestamp onward changes the stretches, drops, new times or places of the
    frames before it.
 
-A timeline's frames are *places*, 1/RATE seconds apart. The first frame goes at the first place, which
-stands for its timestamp. A frame whose timestamp goes backward takes the next place after the previous
-frame's, and from then on places are counted from that place and that timestamp.
+A timeline's frames are *places*, 1/RATE seconds apart. The first frame goes at the first place, and a
+frame whose timestamp goes backward takes the next place after the previous frame's. Places are counted
+from the latest such frame, whose place stands for its timestamp. But where a tick is longer than a
+place, and that frame's stretch follows RATE, its place stands for its exact time.
 
 9. Sound stays in sync, however long the clip: counted in that way, no frame's place is further from
    its timestamp than 0.7 of a place plus half a tick.
 10. An edit list's lines cover every place once, in order, each with the right timecode. Every frame is
     played once, in order, or counted as skipped.
-11. A clip that kept RATE, at a tick or more a frame, and lost nothing, is one `play` line of all its
-    frames. So is one that never goes backward, and whose timestamps, counted from the first, are each
+11. A clip that kept RATE and lost nothing is one `play` line of all its frames, however long its
+    ticks. So is one that never goes backward, and whose timestamps, counted from the first, are each
     within 0.7 of a place, less half a tick, of consecutive places.
 12. Where a tick is exactly one place and halves are `up`, every frame is at its timestamp's place,
     whatever its exact time. That comes before the rule for placing frames below.

@@ -127,6 +127,8 @@ that goes backward, the clip plays straight on. NOTES.md has the rules in full.
 
 Where a tick is exactly one place, as in an AVI file with `-t 25 --timeline 25`, each frame simply goes
 at its timestamp's place, unless `--halves either` is given. So a hold comes just where a frame was lost.
+Where a tick is longer than a place, as with times in whole seconds, a recording that begins at RATE is
+laid out from its first frame's exact time, and not its timestamp, so it keeps its opening frames.
 
 RATE is a standard rate: `24`, `25`, `30`, `48`, `50`, `60`, `100`, `120`, `24000/1001` (or `23.976`),
 `30000/1001` (or `29.97`), `48000/1001`, `60000/1001` (or `59.94`) or `120000/1001`. `-t` and `--halves`
@@ -199,14 +201,15 @@ For an edit list as it's printed:
 - Each frame goes at the place that NOTES.md gives it, by exact fractions. Where a tick is one place and
   halves go up, that's its timestamp's place.
 - Sound stays in sync: no frame's place is further from its timestamp than 0.7 of a place plus half a
-  tick, counting from the first frame, or from the latest that went backward.
+  tick, counting from the first frame, or from the latest that went backward. That's from its timestamp,
+  or from its exact time where a tick is longer than a place and its stretch follows RATE.
 - The lines cover every place once, in order, and no `play` line could be longer. Every frame is played
   once, in order, or counted as skipped, and the other totals are right too. They end with the count of
   backward timestamps just when there are any.
 - Each line's timecode is the one that's reached by counting labels from the start, one for each place.
   A start that the timeline doesn't have, or drop-frame at another rate, gets no edit list.
-- A clip that kept RATE, at a tick or more a frame, and lost nothing, is one `play` line of all its
-  frames. So is one that never goes backward, and whose timestamps, counted from the first, are each
+- A clip that kept RATE and lost nothing is one `play` line of all its frames, however long its
+  ticks. So is one that never goes backward, and whose timestamps, counted from the first, are each
   within 0.7 of a place, less half a tick, of consecutive places.
 
 For both:

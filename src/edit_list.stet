@@ -65,12 +65,10 @@ pub fn write(
     }
 
     invariant cutter.places == steps.map(step => step.place)
-    invariant if settings.is_kept_by(times) {
-      placer.is_steady(times) and cutter.ended == [] and cutter.open.first == 1
-    }
-
-    invariant if settings.is_nearly_kept_by(times) {
-      placer.is_in_step(times) and cutter.ended == [] and cutter.open.first == 1
+    invariant if settings.is_kept_by(times) or settings.is_nearly_kept_by(times) {
+      (placer.is_steady(times) or placer.is_in_step(times))
+        and cutter.ended == []
+        and cutter.open.first == 1
     }
 
     invariant has_written(pending, cut_lines(cutter.ended, labels))
@@ -86,12 +84,14 @@ pub fn write(
   }
 
   add_cut(edit pending, cutter.open, labels)
-  pending.extend("timeline at {labels.rate} fps: length {placer.place + 1}, ")
-  pending.extend("held {cutter.held}, skipped {cutter.skipped}")
-  if backward > 0 { pending.extend(", backward {backward}") }
-  pending.push('\n')
+  spec cuts = cutter.ended + [cutter.open]
+  prove has_written(pending, cut_lines(cuts, labels))
+  prove placer.place + 1 == cutter.open.end() and backward == backward_in(times, times.size)
+  prove cutter.held == cuts.sum(cut => cut.held)
+  prove cutter.skipped == steps.size - cuts.sum(cut => cut.played())
+  add_totals(edit pending, labels, placer.place + 1, cutter.held, cutter.skipped, backward)
   io.write_stdout(pending)
-  proof_only(EditList { steps, cuts: cutter.ended + [cutter.open] })
+  proof_only(EditList { steps, cuts })
 }
 
 fn add_cut(edit pending: List<u8>, cut: Cut, labels: Labels) {
@@ -103,4 +103,19 @@ fn add_cut(edit pending: List<u8>, cut: Cut, labels: Labels) {
   if cut.held > 0 {
     pending.extend("{labels.at(cut.hold_place())} hold {cut.last} for {cut.held}\n")
   }
+}
+
+fn add_totals(
+  edit pending: List<u8>,
+  labels: Labels,
+  length: i128,
+  held: i128,
+  skipped: Size,
+  backward: Size,
+) {
+  claim pending == old pending + totals(labels, length, held, skipped, backward)
+
+  pending.extend("timeline at {labels.rate} fps: length {length}, held {held}, skipped {skipped}")
+  if backward > 0 { pending.extend(", backward {backward}") }
+  pending.push('\n')
 }

@@ -18,8 +18,28 @@ fn Settings.ticks_are_places(self) -> Bool {
   @halves == :up and @rate.frames == @ticks * @rate.seconds
 }
 
-// A place, and the timestamp that it stands for.
-pub data Origin { place: Place, time: Time }
+// A place, and the time that it stands for, which is `shift` after a timestamp. A tick is ten times
+// the timeline's `rate.frames` in the units of `shift`.
+pub data Origin { place: Place, time: Time, shift: Shift = 0 }
+type Shift = Int where -600_000 <= it <= 600_000  // That's half a tick at 120000/1001.
+
+// Returns the origin for a frame that places are counted from. Where a tick is longer than a place,
+// the frame's timestamp can be many places from when it was taken.
+fn Settings.origin(self, place: Place, timing: Timing, frame: Frame) -> Origin {
+  proved require timing.clock().stamps(frame.slot, frame.time, :either)
+  claim result.place == place and @stands_for(result, timing, frame)
+  claim @is_in_sync(0, frame.time, result)
+
+  if @rate.frames <= @ticks * @rate.seconds or timing.rate != @rate.rate() {
+    return Origin { place, time: frame.time }
+  }
+
+  // At the timeline's own rate, this is whole.
+  (shift, _) = timing.elapsed(frame, frame.time, u32(10 * @rate.frames))
+  spec clock = timing.clock()
+  prove shift == 5 * (clock.start + frame.slot * clock.period - frame.time * clock.scale)
+  Origin { place, time: frame.time, shift: Int(shift) }
+}
 
 // A clip spans less than this many places before it goes backward.
 const max_span: i128 = 1_000_000_000_000_000_000_000
@@ -46,7 +66,7 @@ pub type Placer {
   claim @timing.clock().explains(@stretch.frames, @settings.halves)
   claim @origin.place <= @place <= (@done + @at) * max_span
   // Sound stays in sync.
-  claim @settings.is_in_sync(@place - @origin.place, @stretch.frames[@at].time - @origin.time)
+  claim @settings.is_in_sync(@place - @origin.place, @stretch.frames[@at].time, @origin)
   // Where a tick is one place and halves go up, a frame is at its timestamp's place.
   claim if @settings.rate.frames == @settings.ticks * @settings.rate.seconds
       and @settings.halves == :up {
@@ -60,10 +80,18 @@ pub fn Placer.new(times: [Time], settings: Settings) -> Placer {
   claim result.stretch == first_stretch(times, settings.ticks, settings.halves)
   claim result.timing == result.stretch.timing_preferring(settings.rate.rate())
   claim if settings.is_kept_by(times) { result.is_steady(times) }
+  claim if settings.is_nearly_kept_by(times) { result.is_in_step(times) or result.is_steady(times) }
 
   stretch = first_stretch(times, settings.ticks, settings.halves)
   timing = stretch.timing_preferring(settings.rate.rate())
-  origin = Origin { place: 0, time: times[0] }
+  origin = settings.origin(0, timing, stretch.frames[0])
+  proof long_ticks_hide_jitter(settings, times)
+  prove if timing.rate == settings.rate.rate() {
+    is_near(0, settings.position(timing.clock(), 0, origin))
+  } by {
+    origin_is_near(settings, timing, stretch.frames[0], origin)
+  }
+
   Placer { settings, stretch, timing, done: 0, at: 0, origin, place: 0 }
 }
 
@@ -77,9 +105,7 @@ pub fn Placer.advance(edit self, times: [Time]) {
   }
 
   claim if (old self).is_steady(times) { @is_steady(times) }
-  claim if @settings.is_nearly_kept_by(times) and (old self).is_in_step(times) {
-    @is_in_step(times)
-  }
+  claim if (old self).is_in_step(times) { @is_in_step(times) }
 
   previous = @stretch.frames[@at]
   @at += 1
@@ -93,7 +119,7 @@ pub fn Placer.advance(edit self, times: [Time]) {
   frame = @stretch.frames[@at]
   if frame.time < previous.time {
     @place += 1
-    @origin = Origin { place: @place, time: frame.time }
+    @origin = @settings.origin(@place, @timing, frame)
     return
   }
 
@@ -109,45 +135,45 @@ pub fn Placer.advance(edit self, times: [Time]) {
 
   dropped = if @at == 0 { 0 } else { frame.slot - previous.slot - 1 }
   next = @place + 1 - @origin.place
-  proof span_is_limited(@settings, @place - @origin.place, previous.time - @origin.time)
+  proof span_is_limited(@settings, @place - @origin.place, previous.time, @origin)
   prove if (old self).is_steady(times) {
-    is_near(next, @settings.position(@timing.clock(), frame.slot, @origin.time))
+    is_near(next, @settings.position(@timing.clock(), frame.slot, @origin))
   } by {
-    steady_is_near(@settings, @timing, @origin.time, next)
+    steady_is_near(@settings, @timing, @origin, next)
   }
 
-  prove if @settings.is_nearly_kept_by(times) and (old self).is_in_step(times) {
-    is_near(next, @settings.position(@timing.clock(), frame.slot, @origin.time))
+  prove if (old self).is_in_step(times) {
+    is_near(next, @settings.position(@timing.clock(), frame.slot, @origin))
   } by {
-    jitter_is_near(@settings, @timing.clock(), frame, @origin.time, next)
+    jitter_is_near(@settings, @timing.clock(), frame, @origin, next)
   }
 
-  settled = @settings.settle(next, next + dropped, @timing, frame, @origin.time)
-  proof span_is_limited(@settings, settled, frame.time - @origin.time)
+  settled = @settings.settle(next, next + dropped, @timing, frame, @origin)
+  proof span_is_limited(@settings, settled, frame.time, @origin)
   proof later_is_in_sync(
     @settings,
     @place - @origin.place,
-    previous.time - @origin.time,
+    previous.time,
     settled,
-    frame.time - @origin.time,
+    frame.time,
+    @origin,
   )
   @place = max(@place, @origin.place + settled)
 }
 
 // Returns the first of `next` and `after_drops` that's at most 0.7 of a place from the frame's
-// exact time, or else the nearest place, with halves going up. All count from the place that stands
-// for `since`.
+// exact time, or else the nearest place, with halves going up. All count from the origin's place.
 fn Settings.settle(
   self,
   next: i128,
   after_drops: i128,
   timing: Timing,
   frame: Frame,
-  since: Time,
+  origin: Origin,
 ) -> i128 {
   proved require timing.clock().stamps(frame.slot, frame.time, :either)
   proved require 0 < next <= after_drops <= 2 * max_span
-  spec exact = @position(timing.clock(), frame.slot, since)
+  spec exact = @position(timing.clock(), frame.slot, origin)
   claim result
     == if is_near(next, exact) {
       next
@@ -157,13 +183,14 @@ fn Settings.settle(
       nearest(exact)
     }
 
-  claim @is_in_sync(result, frame.time - since)
+  claim @is_in_sync(result, frame.time, origin)
 
   // In these units, a tenth of a place is whole, so the rounding can't change a comparison.
-  (down, up) = timing.elapsed(frame, since, u32(10 * @rate.frames))
+  elapsed = timing.elapsed(frame, origin.time, u32(10 * @rate.frames))
+  (down, up) = (elapsed.0 - origin.shift, elapsed.1 - origin.shift)
   tenth = @rate.seconds * @ticks
-  proof rounding_changes_nothing(exact, timing.clock().scale, tenth, down, up, next)
-  proof rounding_changes_nothing(exact, timing.clock().scale, tenth, down, up, after_drops)
+  proof rounding_changes_nothing(exact, 10 * timing.clock().scale, tenth, down, up, next)
+  proof rounding_changes_nothing(exact, 10 * timing.clock().scale, tenth, down, up, after_drops)
   for place in [next, after_drops] {
     if (10 * place - 7) * tenth <= down and up <= (10 * place + 7) * tenth { return place }
   }

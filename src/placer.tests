@@ -45,6 +45,13 @@ expect places("25", [0, 1200, 1300], 100_000) == [0, 1, 1]
 // After a time that goes backward, places are counted from that frame.
 expect places("25", [500, 540, 13, 53, 213]) == [0, 1, 2, 3, 7]
 
+// Where a tick is longer than a place, the first place stands for the first frame's exact time.
+// That's 0.48 of a second early here, so a frame at 10 seconds is 262 places on.
+expect places("25", List<Time>.filled_by(51, n => if n < 50 { n / 25 } else { 10 }), 1)[50] == 262
+
+// If the first stretch has another rate, it still stands for the timestamp.
+expect places("25", [0, 0, 1, 1, 2, 2, 3, 3], 1) == [0, 0, 13, 25, 38, 50, 63, 75]
+
 test "places don't have to fit in 64 bits" {
   span: i128 = 960_000_000_000_000_000_000
   expect places("120", [-max_time, max_time, -max_time, max_time], 1)

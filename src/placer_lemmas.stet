@@ -26,8 +26,8 @@ proof fn rounding_changes_nothing(
     < (10 * rounded + 5) * tenth * scale
 }
 
-proof fn span_is_limited(settings: Settings, places: Int, ticks: Int) {
-  require settings.is_in_sync(places, ticks), ticks <= 2 * max_time
+proof fn span_is_limited(settings: Settings, places: Int, time: Time, origin: Origin) {
+  require settings.is_in_sync(places, time, origin)
   claim places <= max_span
 }
 
@@ -35,28 +35,34 @@ proof fn span_is_limited(settings: Settings, places: Int, ticks: Int) {
 proof fn later_is_in_sync(
   settings: Settings,
   previous: Int,
-  previous_ticks: Int,
+  previous_time: Int,
   places: Int,
-  ticks: Int,
+  time: Int,
+  origin: Origin,
 ) {
-  require settings.is_in_sync(previous, previous_ticks), settings.is_in_sync(places, ticks)
-  require previous_ticks <= ticks
-  claim settings.is_in_sync(max(previous, places), ticks)
+  require settings.is_in_sync(previous, previous_time, origin),
+    settings.is_in_sync(places, time, origin)
+  require previous_time <= time
+  claim settings.is_in_sync(max(previous, places), time, origin)
 }
 
-// At the timeline's own rate, each frame is as far from its place as the first is from its
-// timestamp. That's at most half a tick, and so at most half a place.
-proof fn steady_is_near(settings: Settings, timing: Timing, first_time: Int, slot: Int) {
+// The origin stands for the frame's exact time, or else for a timestamp that's at most half a tick
+// from that, and so at most half a place.
+proof fn origin_is_near(settings: Settings, timing: Timing, frame: Frame, origin: Origin) {
+  require timing.rate == settings.rate.rate(), settings.stands_for(origin, timing, frame)
+  require timing.clock().stamps(frame.slot, frame.time, :either)
+  claim is_near(0, settings.position(timing.clock(), frame.slot, origin))
+}
+
+// At the timeline's own rate, each frame is as far from its place as the first is from the origin.
+proof fn steady_is_near(settings: Settings, timing: Timing, origin: Origin, slot: Int) {
   require timing.rate == settings.rate.rate(), timing.ticks_per_second == settings.ticks
-  require settings.rate.frames <= settings.ticks * settings.rate.seconds
-  require timing.clock().stamps(0, first_time, :either)
 
-  spec clock = timing.clock()
-  spec exact = settings.position(clock, slot, first_time)
-  claim is_near(slot, exact)
+  spec first = settings.position(timing.clock(), 0, origin)
+  spec exact = settings.position(timing.clock(), slot, origin)
+  claim if is_near(0, first) { is_near(slot, exact) }
 
-  spec shift = clock.start - first_time * clock.scale
-  prove exact.numerator == slot * exact.denominator + shift * settings.rate.frames
+  prove exact.numerator == slot * exact.denominator + first.numerator
 }
 
 // A frame's exact time is within half a tick of its timestamp, whichever clock it follows.
@@ -64,12 +70,12 @@ proof fn jitter_is_near(
   settings: Settings,
   clock: SteadyClock,
   frame: Frame,
-  since: Int,
+  origin: Origin,
   place: Int,
 ) {
   require clock.stamps(frame.slot, frame.time, :either)
-  require settings.is_jitter(place, frame.time - since)
-  claim is_near(place, settings.position(clock, frame.slot, since))
+  require settings.is_jitter(place, frame.time - origin.time), origin.shift == 0
+  claim is_near(place, settings.position(clock, frame.slot, origin))
 }
 
 // At one tick a frame, every frame is rounded by the same amount.
@@ -83,4 +89,27 @@ proof fn steady_ticks_are_slots(timing: Timing, from: Frame, to: Frame) {
 proof fn ticks_leave_no_jitter(settings: Settings, places: Int, ticks: Int) {
   require settings.ticks_are_places()
   claim if settings.is_jitter(places, ticks) { places == ticks }
+}
+
+// Where a tick is longer than a place, the jitter that's allowed is less than half a tick. So the
+// timeline's rate, from the first timestamp on, gives back them all.
+proof fn long_ticks_hide_jitter(settings: Settings, times: [Time]) {
+  require times.size > 0
+
+  spec is_long = settings.rate.frames > settings.ticks * settings.rate.seconds
+  claim if is_long and settings.is_nearly_kept_by(times) { settings.is_kept_by(times) }
+
+  if is_long and settings.is_nearly_kept_by(times) {
+    clock = SteadyClock {
+      start: times[0] * settings.rate.frames,
+      period: settings.ticks * settings.rate.seconds,
+      scale: settings.rate.frames,
+    }
+
+    prove clock.has_rate(
+      Ratio { numerator: settings.rate.frames, denominator: settings.rate.seconds },
+      settings.ticks,
+    )
+    prove every at in 0..times.size { clock.stamps(at, times[at], settings.halves) }
+  }
 }

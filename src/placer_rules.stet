@@ -1,20 +1,34 @@
 // Where NOTES.md says that frames go. Only claims use this.
 part of placer
 
-// Whether so many places are within 0.7 of a place and half a tick of so many ticks.
-pub spec fn Settings.is_in_sync(self, places: Int, ticks: Int) -> Bool {
+// Whether so many places after the origin's is within 0.7 of a place and half a tick of a
+// timestamp.
+pub spec fn Settings.is_in_sync(self, places: Int, time: Int, origin: Origin) -> Bool {
   // These are all in units of a second / (@rate.frames * @ticks).
   place = @rate.seconds * @ticks
   tick = @rate.frames
-  -7 * place - 5 * tick <= 10 * (places * place - ticks * tick) <= 7 * place + 5 * tick
+  late = 10 * (places * place - (time - origin.time) * tick) + origin.shift
+  -7 * place - 5 * tick <= late <= 7 * place + 5 * tick
 }
 
-// How many places a slot's exact time is after the timestamp `since`.
-spec fn Settings.position(self, clock: SteadyClock, slot: Int, since: Int) -> Ratio {
+// How many places a slot's exact time is after the time that the origin stands for.
+spec fn Settings.position(self, clock: SteadyClock, slot: Int, origin: Origin) -> Ratio {
+  elapsed = clock.start + slot * clock.period - origin.time * clock.scale
   Ratio {
-    numerator: (clock.start + slot * clock.period - since * clock.scale) * @rate.frames,
-    denominator: clock.scale * @rate.seconds * @ticks,
+    numerator: 10 * elapsed * @rate.frames - origin.shift * clock.scale,
+    denominator: 10 * clock.scale * @rate.seconds * @ticks,
   }
+}
+
+// Whether the origin stands for the frame's exact time, where a tick is longer than a place and the
+// frame follows the timeline's rate, or otherwise for its timestamp.
+spec fn Settings.stands_for(self, origin: Origin, timing: Timing, frame: Frame) -> Bool {
+  origin.time == frame.time
+    and if @rate.frames > @ticks * @rate.seconds and timing.rate == @rate.rate() {
+      @position(timing.clock(), frame.slot, origin).numerator == 0
+    } else {
+      origin.shift == 0
+    }
 }
 
 spec fn is_near(place: Int, exact: Ratio) -> Bool {
@@ -45,6 +59,7 @@ pub spec fn Placer.is_first(self, times: [Time], settings: Settings) -> Bool {
     and @place == 0
     and @origin.place == 0
     and times.first() == @origin.time
+    and @settings.stands_for(@origin, @timing, @frame())
 }
 
 // Whether it has the frame after `previous`'s, in the right place.
@@ -67,14 +82,14 @@ spec fn Placer.is_placed_after(self, previous: Placer, dropped: Int) -> Bool {
   if @frame().time < previous.frame().time {
     return @place == previous.place + 1
       and @origin.place == @place
-      and @origin.time == @frame().time
+      and @settings.stands_for(@origin, @timing, @frame())
   }
 
   if @settings.rate.frames == @settings.ticks * @settings.rate.seconds and @settings.halves == :up {
     return @origin == previous.origin and @place == @origin.place + @frame().time - @origin.time
   }
 
-  exact = @settings.position(@timing.clock(), @frame().slot, @origin.time)
+  exact = @settings.position(@timing.clock(), @frame().slot, @origin)
   next = previous.place + 1
   @origin == previous.origin
     and @place
@@ -101,7 +116,7 @@ pub spec fn Placer.is_steady(self, times: [Time]) -> Bool {
     and @stretch.frames.size == times.size
     and (every at, frame in @stretch.frames { frame.slot == at })
     and @origin.place == 0
-    and @origin.time == @stretch.frames[0].time
+    and is_near(0, @settings.position(@timing.clock(), 0, @origin))
     and @place == @at
 }
 
@@ -119,7 +134,11 @@ pub spec fn Settings.is_nearly_kept_by(self, times: [Time]) -> Bool {
     and every at in 0..times.size { @is_jitter(at, times[at] - times[0]) }
 }
 
-// Whether every frame so far has gone straight after the one before it, and none went backward.
+// Whether it's going through such a clip at one place for each frame, from the first timestamp.
 pub spec fn Placer.is_in_step(self, times: [Time]) -> Bool {
-  @origin.place == 0 and times.first() == @origin.time and @place == @done + @at
+  @settings.is_nearly_kept_by(times)
+    and @origin.place == 0
+    and times.first() == @origin.time
+    and @origin.shift == 0
+    and @place == @done + @at
 }

@@ -141,28 +141,28 @@ def report(times, ticks, new_ticks, show, either, snap):
 
 
 def exact_times(times, ticks, rate, either):
-    """Yields each frame's exact time for a timeline, and the likely drops just before it."""
+    """Yields each frame's exact time for a timeline, the likely drops just before it, and its rate."""
     while times:
         frames, (shortest, longest) = first_stretch(times, either)
         if len(frames) == 1:
-            yield Fraction(times[0]), 0
+            yield Fraction(times[0]), 0, rate
         else:
             low, high = ticks / longest, ticks / shortest if shortest else math.inf
             rates = [rate] + STANDARD + [simplest(low, high, either)]
             chosen = next(r for r in rates if is_within(low, r, either) and is_within(r, high, either))
             start, previous = offset(frames, ticks / chosen, either), -1
             for slot, _ in frames:
-                yield start + slot * ticks / chosen, slot - previous - 1
+                yield start + slot * ticks / chosen, slot - previous - 1, chosen
                 previous = slot
         times = times[len(frames) :]
 
 
 def find_places(times, ticks, rate, either):
     places = []
-    for at, (moment, dropped) in enumerate(exact_times(times, ticks, rate, either)):
+    for at, (moment, dropped, followed) in enumerate(exact_times(times, ticks, rate, either)):
         if at == 0 or times[at] < times[at - 1]:
             place = origin = places[-1] + 1 if places else 0
-            since = times[at]
+            since = moment if ticks < rate and followed == rate else times[at]
         elif ticks == rate and not either:
             place = origin + times[at] - since
         else:
