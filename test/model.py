@@ -243,6 +243,16 @@ def check_report(rng, clip, ticks, new_ticks, either, snap):
     return expected
 
 
+def check_edit_list(clip, ticks, rate, start, mark, either):
+    expected = "".join(line + "\n" for line in edit_list(clip, ticks, rate, start, mark, either))
+    command = [os.environ["PROGRAM"], "-t", str(ticks), "--timeline", str(rate)]
+    command += ["--start", timecode(start, rate, mark)] + ["--halves", "either"] * either
+    actual = subprocess.check_output(command, input="\n".join(map(str, clip)), text=True)
+    assert actual == expected, f"{command[1:]} on {clip} gave\n{actual}and not\n{expected}"
+    assert subprocess.check_output(command + ["--snap"], input="\n".join(map(str, clip)), text=True) == expected
+    return expected
+
+
 rng, seen = random.Random(1), ""
 for either in [False] * 600 + [True] * 600:
     ticks, new_ticks = (rng.choice([1, 30, 1000, 1000, 90000, MAX_TICKS]) for _ in "ab")
@@ -260,13 +270,7 @@ for either in [False] * 400 + [True] * 400:
     if mark == ";":
         rate = Fraction(rng.choice([30000, 60000]), 1001)
     start = rng.choice([0, -5, 60 * math.ceil(rate) - 5, rng.randrange(10**7)])
-    expected = "".join(line + "\n" for line in edit_list(clip, ticks, rate, start, mark, either))
-    command = [os.environ["PROGRAM"], "-t", str(ticks), "--timeline", str(rate)]
-    command += ["--start", timecode(start, rate, mark)] + ["--halves", "either"] * either
-    actual = subprocess.check_output(command, input="\n".join(map(str, clip)), text=True)
-    assert actual == expected, f"{command[1:]} on {clip} gave\n{actual}and not\n{expected}"
-    assert subprocess.check_output(command + ["--snap"], input="\n".join(map(str, clip)), text=True) == expected
-    seen += expected
+    seen += check_edit_list(clip, ticks, rate, start, mark, either)
 
 for words in [" to ", " hold ", "00:01:00;02", "00:01:00;04", ":119 ", "held 0, skipped 0\n", ", backward 2\n"]:
     assert words in seen, words
@@ -279,3 +283,12 @@ for either in [False] * 400 + [True] * 400:
 # Each standard rate has to be passed over because it doesn't fit, and be snapped to if it can. Where a
 # whole rate fits, the stretch's own is whole too, and only 99 is nearest to another whole rate.
 assert snaps == {(r, False) for r in STANDARD} | {(r, True) for r in STANDARD if r.denominator > 1 or r == 100}
+
+# Shots at the timeline's rate, with pauses or backward steps between, where a tick is a place or more.
+for either in [False] * 200 + [True] * 200:
+    rate = rng.choice(STANDARD)
+    ticks, clip = rng.choice([1, 10, 25, math.ceil(rate) - 1, math.ceil(rate)]), []
+    for _ in range(3):
+        start = (clip[-1] if clip else 0) + Fraction(rng.randint(-100, 200), 24)
+        clip += [rounded(start + n * ticks / rate) for n in range(rng.randint(1, 40)) if n == 0 or rng.random() > 0.03]
+    check_edit_list(clip, ticks, rate, 0, ":", either)
