@@ -1,10 +1,7 @@
 # Notes
 
 ## Open questions
-- Should `--snap` also take a standard rate that's near, but doesn't fit the timestamps? The ticket
-  asks for every near rate, but that would break rule 1, which it doesn't lift. A clip at 24.1 fps is
-  near 24, where no offset gives back its timestamps, and after an hour its new times would be 15
-  seconds late. So such a stretch is reported as it is without `--snap`.
+None.
 
 ## Rules that must always hold
 A steady clock has a positive, finite rate. It *fits* a timestamp that's its frame's exact time,
@@ -51,8 +48,8 @@ place, and that frame's stretch follows RATE, its place stands for its exact tim
 - If several whole rates fit, the lowest is the stretch's own.
 - A standard rate is *near* if the stretch's own differs from it by at most 1% of the standard rate,
   compared exactly. `--snap` takes the nearest of those, or the lower at a tie, if it fits (rule 1).
-  The offset, the halves and the new times then follow that rate, and `also fits` has the other
-  standard rates. An edit list is never snapped.
+  It never takes one that doesn't. The offset, the halves and the new times then follow that rate, and
+  `also fits` has the other standard rates. An edit list is never snapped.
 - With `either`, a rate or an offset at the very end of its range fits, and may be chosen. There may
   be just one.
 - A likely drop doesn't end a stretch. A frame is first tried with none missing, and only if no rate
