@@ -28,6 +28,7 @@ spec fn pace_returns(frames: [Frame], coming: [Time]) -> Bool {
   }
 }
 
+// A gap is judged as if the clip ended just before a timestamp that goes backward.
 pub proof fn next_recording_is_ignored(frames: [Frame], coming: [Time], end: Int) {
   require 0 < end < coming.size, coming[end] < coming[end - 1]
   claim every slot: Int {

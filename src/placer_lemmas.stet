@@ -61,8 +61,6 @@ proof fn steady_is_near(settings: Settings, timing: Timing, origin: Origin, slot
   spec first = settings.position(timing.clock(), 0, origin)
   spec exact = settings.position(timing.clock(), slot, origin)
   claim if is_near(0, first) { is_near(slot, exact) }
-
-  prove exact.numerator == slot * exact.denominator + first.numerator
 }
 
 // A frame's exact time is within half a tick of its timestamp, whichever clock it follows.

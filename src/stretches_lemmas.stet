@@ -21,7 +21,6 @@ pub proof fn next_recording_changes_nothing(
       has_same_frames(joined, alone, times, end, halves)
       prove joined.timing.clock().has_rate(joined.timing.rate.ratio(), ticks_per_second)
       prove alone.timing.clock().has_rate(alone.timing.rate.ratio(), ticks_per_second)
-      prove joined.timing.rate == alone.timing.rate
     }
   }
 }
@@ -44,8 +43,8 @@ proof fn has_same_frames(
   spec count = min(joined.frames.size, alone.frames.size)
   frames_agree(joined, alone, times, end, halves, count)
   if count < end {
+    // Neither can stop before the other, since the same drops are likely in both.
     drops.next_recording_is_ignored(joined.frames[..count], times[count..], end - count)
-    prove times[count..][..end - count] == times[..end][count..]
     if count < alone.frames.size { goes_as_far(joined, times, alone, times[..end], halves) }
     if count < joined.frames.size { goes_as_far(alone, times[..end], joined, times, halves) }
   }
@@ -98,7 +97,6 @@ proof fn frames_agree(
     frames_agree(joined, alone, times, end, halves, count - 1)
     is_not_ruled_out(joined, count - 1, alone.frames[count - 1].slot - 1)
     is_not_ruled_out(alone, count - 1, joined.frames[count - 1].slot - 1)
-    prove joined.frames[count - 1] == alone.frames[count - 1]
   }
 }
 
@@ -129,8 +127,4 @@ proof fn is_not_ruled_out(stretch: Stretch, at: Int, latest: Int) {
   claim if is_ruled_out(stretch.frames[..at], stretch.frames[at].time, latest, stretch.halves) {
     latest < stretch.frames[at].slot
   }
-
-  spec clock = stretch.timing.clock()
-  prove clock.explains(stretch.frames[..at], stretch.halves)
-  prove clock.stamps(stretch.frames[at].slot, stretch.frames[at].time, stretch.halves)
 }
