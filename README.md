@@ -116,14 +116,15 @@ numbered as in the report. The last line counts places, held places and skipped 
 If any timestamps are less than the one just before, the last line ends with their count, as in
 `skipped 0, backward 3`. Each is taken as the start of a new recording, and that's right if recordings
 were joined or the clock wrapped. But it can also mean a stray timestamp, a file that was cut off inside
-its last number, or frames in decoding order, and then the edit list is wrong:
+its last number, or frames in decoding order, and then the edit list may be wrong:
 `0 120 40 80 240 160 200 360 280 320` takes 18 places at 25 fps. Frames in decoding order need sorting
 first, as by `sort -n`.
 
 A frame goes straight after the one before it, unless that's more than 0.7 of a place from its exact
 time. Then it leaves room for likely drops, or failing that goes to the nearest place. So jitter of up
-to 0.7 of a place, less half a tick, doesn't become stutter, and sound stays in sync. After a timestamp
-that goes backward, the clip plays straight on. NOTES.md has the rules in full.
+to 0.7 of a place, less half a tick, counted from the first timestamp, doesn't become stutter, and sound
+stays in sync. After a timestamp that goes backward, the clip plays straight on. NOTES.md has the rules
+in full.
 
 Where a tick is exactly one place, as in an AVI file with `-t 25 --timeline 25`, each frame simply goes
 at its timestamp's place, unless `--halves either` is given. So a hold comes just where a frame was lost.
@@ -152,6 +153,10 @@ A slower rate that fits with nothing dropped wins over a drop. So if a tick is a
 frame, a drop can be missed: `0 1 2 3 5 6 7` at 25 ticks a second is 19 fps. With `--timeline 25` its hold
 is still in the right place, but with `--halves either`, or on another timeline, the hold can come late
 or be missed.
+
+Where a tick is longer than a place, a clip can still lose its opening frames if RATE doesn't fit its
+first stretch, and one lost frame can be enough for that. With 25, 25, 24, 25 and 25 frames in five whole
+seconds, `-t 1 --timeline 25` skips the first 12.
 
 Any two frames in order fit some rate, so a drop straight after a stretch's first frame shows as a
 stretch of two slow frames: `0 67 100 167 200 267` comes out in pairs at 15 fps. NOTES.md says which gaps
