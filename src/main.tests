@@ -1,5 +1,5 @@
 // These tests run the real main on a simulated machine.
-import server/scenarios { CommandResult, run_command }
+import server/scenarios { CommandResult, run_command, write_file }
 
 fn with_tool(scene: fn()) {
   scenarios.run(main, autostart: false, files: [("clip", "0\r\n40\r\n80")], scene)
@@ -640,8 +640,26 @@ test "a near rate that doesn't fit isn't taken" with scenarios {
   with_tool(() => {
     input = "0\n40\n81\n121\n161\n202\n"
     expect run_command("--snap", input: input) == run_command("", input: input)
-    expect run_command("--snap", input: input).stdout.contains("rate: 99/4 fps (24.750000)")
   })
+
+  expect_report(
+    "--snap",
+    "0 40 81 121 161 202",
+    """
+      stretch 1: frames 1 to 6, ticks 0 to 202
+        rate: 99/4 fps (24.750000)
+        offset: 0 - 4/33 ticks
+        possible rates: 24.691358 to 24.844721 fps
+        times at 90000 ticks a second:
+          -11
+          3625
+          7262
+          10898
+          14535
+          18171
+
+      """,
+  )
 }
 
 test "--snap is in the help, and takes no value" with scenarios {
@@ -652,4 +670,130 @@ test "--snap is in the help, and takes no value" with scenarios {
     refused = run_command("--snap=24 clip")
     expect refused.exit_code == 2 and refused.stdout == "" and refused.stderr.contains("snap")
   })
+}
+
+test "a file may have comments, blank lines, signs, spaces and CR LF" with scenarios {
+  with_tool(() => {
+    write_file("clip.txt", "# timestamp format v2\r\n-67\r\n\r\n -33\r\n0\t\r\n+33\r\n100\r\n133")
+    expect run_command("clip.txt") == CommandResult {
+      stdout: """
+        stretch 1: frames 1 to 6, ticks -67 to 133
+          rate: 30 fps
+          offset: -67 + 1/3 ticks
+          possible rates: 29.940119 to 30.120482 fps
+          also fits: 30000/1001 fps (29.970030), offset -67 + 2/15 ticks
+          likely dropped: 1 before frame 5
+          times at 90000 ticks a second:
+            -6000
+            -3000
+            0
+            3000
+            9000
+            12000
+
+        """,
+    }
+  })
+}
+
+test "a bad line's number counts blank lines and comments" with scenarios {
+  with_tool(() => {
+    expect run_command("--timeline 25", input: "0\n\n# a note\n40\n80.5\n120\n") == CommandResult {
+      exit_code: 1,
+      stderr: "framerate: line 5: expected a whole number of ticks, from -4e18 to 4e18\n",
+    }
+  })
+}
+
+test "a file that's cut off inside its last number is taken as whole" with scenarios {
+  expect_report("-s times", "0 40 80 120 16", "0\n3600\n7200\n10800\n1440\n")
+}
+
+test "--start needs --timeline" with scenarios {
+  with_tool(() => {
+    refused = run_command("--start 01:00:00:00", input: "0\n40\n")
+    expect refused.exit_code == 2 and refused.stdout == "" and refused.stderr.contains("--timeline")
+  })
+}
+
+test "the times may be as far apart as the limits allow, or not apart at all" with scenarios {
+  expect_report(
+    "-t 1 -n 1000 -",
+    "-4000000000000000000 4000000000000000000 5 5",
+    """
+      stretch 1: frames 1 to 2, ticks -4000000000000000000 to 4000000000000000000
+        rate: 1/8000000000000000000 fps (0.000000)
+        offset: -4000000000000000000 ticks
+        possible rates: 0.000000 to 0.000001 fps
+        times at 1000 ticks a second:
+          -4000000000000000000000
+          4000000000000000000000
+      stretch 2: frames 3 to 4, ticks 5 to 5
+        rate: 2 fps
+        offset: 5 - 1/2 ticks
+        possible rates: above 1.000000 fps
+        also fits: 24000/1001 fps (23.976024), offset 5 ticks
+        also fits: 24 fps, offset 5 ticks
+        also fits: 25 fps, offset 5 ticks
+        also fits: 30000/1001 fps (29.970030), offset 5 ticks
+        also fits: 30 fps, offset 5 ticks
+        also fits: 48000/1001 fps (47.952048), offset 5 ticks
+        also fits: 48 fps, offset 5 ticks
+        also fits: 50 fps, offset 5 ticks
+        also fits: 60000/1001 fps (59.940060), offset 5 ticks
+        also fits: 60 fps, offset 5 ticks
+        also fits: 100 fps, offset 5 ticks
+        also fits: 120000/1001 fps (119.880120), offset 5 ticks
+        also fits: 120 fps, offset 5 ticks
+        times at 1000 ticks a second:
+          4500
+          5000
+
+      """,
+  )
+}
+
+test "a pause can pass for drops, and pull the rate off a standard one" with scenarios {
+  times = List.filled_by(200, n => "{if n < 100 { 40 * n } else { 40 * n + 2001 }}").join(" ")
+  expect_report("-s stretches --snap", times, """
+    stretch 1: frames 1 to 200, ticks 0 to 9961
+      rate: 4999/200 fps (24.995000)
+      offset: 0 - 2462/4999 ticks
+      possible rates: 24.994980 to 25.000000 fps
+      likely dropped: 50 before frame 101
+
+    """)
+}
+
+test "in whole seconds, one lost frame can cost a clip its opening frames" with scenarios {
+  times = List.filled_by(125, n => n).filter(n => n != 50).map(n => "{n / 25}").join(" ")
+  expect_report("-t 1 --timeline 25", times, """
+    00:00:00:00 play 13 to 89
+    00:00:03:02 hold 89 for 1
+    00:00:03:03 play 90 to 124
+    timeline at 25 fps: length 113, held 1, skipped 12
+
+    """)
+}
+
+test "a second at 48000/1001 has 48 labels, up to the hour" with scenarios {
+  expect_report(
+    "--timeline 48000/1001 --start 00:59:59:40",
+    "0 67 133 200 267 333",
+    """
+      00:59:59:40 play 1
+      00:59:59:41 hold 1 for 2
+      00:59:59:43 play 2
+      00:59:59:44 hold 2 for 2
+      00:59:59:46 play 3
+      00:59:59:47 hold 3 for 3
+      01:00:00:02 play 4
+      01:00:00:03 hold 4 for 2
+      01:00:00:05 play 5
+      01:00:00:06 hold 5 for 2
+      01:00:00:08 play 6
+      timeline at 48000/1001 fps: length 17, held 11, skipped 0
+
+      """,
+  )
 }
