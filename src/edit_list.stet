@@ -40,7 +40,7 @@ pub fn write(
   }
 
   // A clip that kept the rate is played whole, and so is one that only has jitter.
-  claim if succeeds and (given.is_kept_by(times) or given.is_nearly_kept_by(times)) {
+  claim if succeeds and (given.is_perfect_clip(times) or given.is_jittery_clip(times)) {
     result.cuts == [Cut { place: 0, first: 1, last: times.size }]
   }
 
@@ -65,8 +65,8 @@ pub fn write(
     }
 
     invariant cutter.places == steps.map(step => step.place)
-    invariant if settings.is_kept_by(times) or settings.is_nearly_kept_by(times) {
-      (placer.is_steady(times) or placer.is_in_step(times))
+    invariant if settings.is_perfect_clip(times) or settings.is_jittery_clip(times) {
+      (placer.is_playing_perfect_clip(times) or placer.is_playing_jittery_clip(times))
         and cutter.ended == []
         and cutter.open.first == 1
     }

@@ -4,7 +4,7 @@ must not panic
 part placer_lemmas, placer_rules
 
 import ./fraction { Ratio }
-import ./frames { Frame, Halves, TicksPerSecond, Time, max_frames, max_time }
+import ./frames { Frame, Halves, TicksPerSecond, Time, max_frames }
 import ./steady { SteadyClock }
 import ./stretches { Stretch, first_stretch }
 import ./timeline_rate { TimelineRate }
@@ -15,13 +15,26 @@ pub data Settings { rate: TimelineRate, ticks: TicksPerSecond, halves: Halves }
 // Whether a tick is one place, and halves go up. Then a clip at the timeline's rate steps by
 // exactly a tick, so any other step shows just where frames were lost or added.
 fn Settings.ticks_are_places(self) -> Bool {
+  claim result == @places_by_timestamp()
+
   @halves == :up and @rate.frames == @ticks * @rate.seconds
 }
 
-// A place, and the time that it stands for, which is `shift` after a timestamp. A tick is ten times
-// the timeline's `rate.frames` in the units of `shift`.
-pub data Origin { place: Place, time: Time, shift: Shift = 0 }
-type Shift = Int where -600_000 <= it <= 600_000  // That's half a tick at 120000/1001.
+// Whether a tick is longer than a place.
+fn Settings.ticks_are_long(self) -> Bool {
+  claim result == @has_long_ticks()
+
+  @rate.frames > @ticks * @rate.seconds
+}
+
+// The placer measures time in subticks, which are small enough that a tick and a tenth of a place
+// are each a whole number of them.
+fn Settings.subticks_per_tick(self) -> u32 { u32(10 * @rate.frames) }
+fn Settings.subticks_per_tenth(self) -> Int { @rate.seconds * @ticks }
+
+// The place that others are counted from. It stands for a timestamp plus a few subticks.
+pub data Origin { place: Place, time: Time, subticks: Subticks = 0 }
+type Subticks = Int where -600_000 <= it <= 600_000  // That's half a tick at 120000/1001.
 
 // Returns the origin for a frame that places are counted from. Where a tick is longer than a place,
 // the frame's timestamp can be many places from when it was taken.
@@ -30,15 +43,15 @@ fn Settings.origin(self, place: Place, timing: Timing, frame: Frame) -> Origin {
   claim result.place == place and @stands_for(result, timing, frame)
   claim @is_in_sync(0, frame.time, result)
 
-  if @rate.frames <= @ticks * @rate.seconds or timing.rate != @rate.rate() {
+  if not @ticks_are_long() or timing.rate != @rate.rate() {
     return Origin { place, time: frame.time }
   }
 
   // At the timeline's own rate, this is whole.
-  (shift, _) = timing.elapsed(frame, frame.time, u32(10 * @rate.frames))
+  (subticks, _) = timing.elapsed(frame, frame.time, @subticks_per_tick())
   spec clock = timing.clock()
-  prove shift == 5 * (clock.start + frame.slot * clock.period - frame.time * clock.scale)
-  Origin { place, time: frame.time, shift: Int(shift) }
+  prove subticks == 5 * (clock.start + frame.slot * clock.period - frame.time * clock.scale)
+  Origin { place, time: frame.time, subticks: Int(subticks) }
 }
 
 // A clip spans less than this many places before it goes backward.
@@ -68,10 +81,9 @@ pub type Placer {
   // Sound stays in sync.
   claim @settings.is_in_sync(@place - @origin.place, @stretch.frames[@at].time, @origin)
   // Where a tick is one place and halves go up, a frame is at its timestamp's place.
-  claim if @settings.rate.frames == @settings.ticks * @settings.rate.seconds
-      and @settings.halves == :up {
-        @place - @origin.place == @stretch.frames[@at].time - @origin.time
-      }
+  claim if @settings.places_by_timestamp() {
+    @place - @origin.place == @stretch.frames[@at].time - @origin.time
+  }
 
 // Begins with the clip's first frame.
 pub fn Placer.new(times: [Time], settings: Settings) -> Placer {
@@ -79,8 +91,10 @@ pub fn Placer.new(times: [Time], settings: Settings) -> Placer {
   claim result.is_first(times, settings) and result.is_in(times)
   claim result.stretch == first_stretch(times, settings.ticks, settings.halves)
   claim result.timing == result.stretch.timing_preferring(settings.rate.rate())
-  claim if settings.is_kept_by(times) { result.is_steady(times) }
-  claim if settings.is_nearly_kept_by(times) { result.is_in_step(times) or result.is_steady(times) }
+  claim if settings.is_perfect_clip(times) { result.is_playing_perfect_clip(times) }
+  claim if settings.is_jittery_clip(times) {
+    result.is_playing_jittery_clip(times) or result.is_playing_perfect_clip(times)
+  }
 
   stretch = first_stretch(times, settings.ticks, settings.halves)
   timing = stretch.timing_preferring(settings.rate.rate())
@@ -104,8 +118,8 @@ pub fn Placer.advance(edit self, times: [Time]) {
       and @timing == @stretch.timing_preferring(@settings.rate.rate())
   }
 
-  claim if (old self).is_steady(times) { @is_steady(times) }
-  claim if (old self).is_in_step(times) { @is_in_step(times) }
+  claim if (old self).is_playing_perfect_clip(times) { @is_playing_perfect_clip(times) }
+  claim if (old self).is_playing_jittery_clip(times) { @is_playing_jittery_clip(times) }
 
   previous = @stretch.frames[@at]
   @at += 1
@@ -124,7 +138,7 @@ pub fn Placer.advance(edit self, times: [Time]) {
   }
 
   if @settings.ticks_are_places() {
-    prove if (old self).is_steady(times) { frame.time == previous.time + 1 } by {
+    prove if (old self).is_playing_perfect_clip(times) { frame.time == previous.time + 1 } by {
       steady_ticks_are_slots(@timing, previous, frame)
     }
 
@@ -136,13 +150,13 @@ pub fn Placer.advance(edit self, times: [Time]) {
   dropped = if @at == 0 { 0 } else { frame.slot - previous.slot - 1 }
   next = @place + 1 - @origin.place
   proof span_is_limited(@settings, @place - @origin.place, previous.time, @origin)
-  prove if (old self).is_steady(times) {
+  prove if (old self).is_playing_perfect_clip(times) {
     is_near(next, @settings.position(@timing.clock(), frame.slot, @origin))
   } by {
     steady_is_near(@settings, @timing, @origin, next)
   }
 
-  prove if (old self).is_in_step(times) {
+  prove if (old self).is_playing_jittery_clip(times) {
     is_near(next, @settings.position(@timing.clock(), frame.slot, @origin))
   } by {
     jitter_is_near(@settings, @timing.clock(), frame, @origin, next)
@@ -185,10 +199,10 @@ fn Settings.settle(
 
   claim @is_in_sync(result, frame.time, origin)
 
-  // In these units, a tenth of a place is whole, so the rounding can't change a comparison.
-  elapsed = timing.elapsed(frame, origin.time, u32(10 * @rate.frames))
-  (down, up) = (elapsed.0 - origin.shift, elapsed.1 - origin.shift)
-  tenth = @rate.seconds * @ticks
+  // A tenth of a place is whole, so rounding to subticks can't change a comparison.
+  elapsed = timing.elapsed(frame, origin.time, @subticks_per_tick())
+  (down, up) = (elapsed.0 - origin.subticks, elapsed.1 - origin.subticks)
+  tenth = @subticks_per_tenth()
   proof rounding_changes_nothing(exact, 10 * timing.clock().scale, tenth, down, up, next)
   proof rounding_changes_nothing(exact, 10 * timing.clock().scale, tenth, down, up, after_drops)
   for place in [next, after_drops] {

@@ -1,8 +1,8 @@
 // Shows that the placer's whole numbers give the exact answers, and keep frames in sync.
 part of placer
 
-// `down` and `up` are the exact position rounded each way, in units of which `tenth` make a tenth
-// of a place.
+// `down` and `up` are the exact position rounded each way to subticks, of which `tenth` make a
+// tenth of a place.
 proof fn rounding_changes_nothing(
   exact: Ratio,
   scale: Int,
@@ -72,7 +72,7 @@ proof fn jitter_is_near(
   place: Int,
 ) {
   require clock.stamps(frame.slot, frame.time, :either)
-  require settings.is_jitter(place, frame.time - origin.time), origin.shift == 0
+  require settings.is_jitter(place, frame.time - origin.time), origin.subticks == 0
   claim is_near(place, settings.position(clock, frame.slot, origin))
 }
 
@@ -85,7 +85,7 @@ proof fn steady_ticks_are_slots(timing: Timing, from: Frame, to: Frame) {
 }
 
 proof fn ticks_leave_no_jitter(settings: Settings, places: Int, ticks: Int) {
-  require settings.ticks_are_places()
+  require settings.places_by_timestamp()
   claim if settings.is_jitter(places, ticks) { places == ticks }
 }
 
@@ -93,11 +93,11 @@ proof fn ticks_leave_no_jitter(settings: Settings, places: Int, ticks: Int) {
 // timeline's rate, from the first timestamp on, gives back them all.
 proof fn long_ticks_hide_jitter(settings: Settings, times: [Time]) {
   require times.size > 0
+  claim if settings.has_long_ticks() and settings.is_jittery_clip(times) {
+    settings.is_perfect_clip(times)
+  }
 
-  spec is_long = settings.rate.frames > settings.ticks * settings.rate.seconds
-  claim if is_long and settings.is_nearly_kept_by(times) { settings.is_kept_by(times) }
-
-  if is_long and settings.is_nearly_kept_by(times) {
+  if settings.has_long_ticks() and settings.is_jittery_clip(times) {
     clock = SteadyClock {
       start: times[0] * settings.rate.frames,
       period: settings.ticks * settings.rate.seconds,

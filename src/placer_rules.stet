@@ -1,13 +1,23 @@
 // Where NOTES.md says that frames go. Only claims use this.
 part of placer
 
+// How long a tick and a place are, in the same unit.
+spec fn Settings.tick_length(self) -> Int { @rate.frames }
+spec fn Settings.place_length(self) -> Int { @rate.seconds * @ticks }
+
+spec fn Settings.has_long_ticks(self) -> Bool { @tick_length() > @place_length() }
+
+// Whether a tick is one place and halves go up, so that timestamps alone say where frames go.
+spec fn Settings.places_by_timestamp(self) -> Bool {
+  @tick_length() == @place_length() and @halves == :up
+}
+
 // Whether so many places after the origin's is within 0.7 of a place and half a tick of a
 // timestamp.
 pub spec fn Settings.is_in_sync(self, places: Int, time: Int, origin: Origin) -> Bool {
-  // These are all in units of a second / (@rate.frames * @ticks).
-  place = @rate.seconds * @ticks
-  tick = @rate.frames
-  late = 10 * (places * place - (time - origin.time) * tick) + origin.shift
+  place = @place_length()
+  tick = @tick_length()
+  late = 10 * (places * place - (time - origin.time) * tick) + origin.subticks
   -7 * place - 5 * tick <= late <= 7 * place + 5 * tick
 }
 
@@ -15,8 +25,8 @@ pub spec fn Settings.is_in_sync(self, places: Int, time: Int, origin: Origin) ->
 spec fn Settings.position(self, clock: SteadyClock, slot: Int, origin: Origin) -> Ratio {
   elapsed = clock.start + slot * clock.period - origin.time * clock.scale
   Ratio {
-    numerator: 10 * elapsed * @rate.frames - origin.shift * clock.scale,
-    denominator: 10 * clock.scale * @rate.seconds * @ticks,
+    numerator: 10 * elapsed * @tick_length() - origin.subticks * clock.scale,
+    denominator: 10 * clock.scale * @place_length(),
   }
 }
 
@@ -24,10 +34,10 @@ spec fn Settings.position(self, clock: SteadyClock, slot: Int, origin: Origin) -
 // frame follows the timeline's rate, or otherwise for its timestamp.
 spec fn Settings.stands_for(self, origin: Origin, timing: Timing, frame: Frame) -> Bool {
   origin.time == frame.time
-    and if @rate.frames > @ticks * @rate.seconds and timing.rate == @rate.rate() {
+    and if @has_long_ticks() and timing.rate == @rate.rate() {
       @position(timing.clock(), frame.slot, origin).numerator == 0
     } else {
-      origin.shift == 0
+      origin.subticks == 0
     }
 }
 
@@ -85,7 +95,7 @@ spec fn Placer.is_placed_after(self, previous: Placer, dropped: Int) -> Bool {
       and @settings.stands_for(@origin, @timing, @frame())
   }
 
-  if @settings.rate.frames == @settings.ticks * @settings.rate.seconds and @settings.halves == :up {
+  if @settings.places_by_timestamp() {
     return @origin == previous.origin and @place == @origin.place + @frame().time - @origin.time
   }
 
@@ -103,15 +113,15 @@ spec fn Placer.is_placed_after(self, previous: Placer, dropped: Int) -> Bool {
 }
 
 // Whether the clip kept the timeline's rate and lost nothing.
-pub spec fn Settings.is_kept_by(self, times: [Time]) -> Bool {
+pub spec fn Settings.is_perfect_clip(self, times: [Time]) -> Bool {
   any clock: SteadyClock {
     clock.has_rate(Ratio { numerator: @rate.frames, denominator: @rate.seconds }, @ticks)
       and every at in 0..times.size { clock.stamps(at, times[at], @halves) }
   }
 }
 
-// Whether it's going through such a clip at one place for each frame.
-pub spec fn Placer.is_steady(self, times: [Time]) -> Bool {
+// Whether it's going through a perfect clip at one place for each frame.
+pub spec fn Placer.is_playing_perfect_clip(self, times: [Time]) -> Bool {
   @timing.rate == @settings.rate.rate()
     and @stretch.frames.size == times.size
     and (every at, frame in @stretch.frames { frame.slot == at })
@@ -122,23 +132,23 @@ pub spec fn Placer.is_steady(self, times: [Time]) -> Bool {
 
 // Whether so many places are within 0.7 of a place, less half a tick, of so many ticks.
 spec fn Settings.is_jitter(self, places: Int, ticks: Int) -> Bool {
-  place = @rate.seconds * @ticks
-  tick = @rate.frames
+  place = @place_length()
+  tick = @tick_length()
   10 * (places * place - ticks * tick).abs() <= 7 * place - 5 * tick
 }
 
 // Whether the clip never goes backward, and its timestamps, counted from the first, are at
 // consecutive places but for jitter.
-pub spec fn Settings.is_nearly_kept_by(self, times: [Time]) -> Bool {
+pub spec fn Settings.is_jittery_clip(self, times: [Time]) -> Bool {
   (every at in 1..times.size { times[at - 1] <= times[at] })
     and every at in 0..times.size { @is_jitter(at, times[at] - times[0]) }
 }
 
-// Whether it's going through such a clip at one place for each frame, from the first timestamp.
-pub spec fn Placer.is_in_step(self, times: [Time]) -> Bool {
-  @settings.is_nearly_kept_by(times)
+// Whether it's going through a jittery clip at one place for each frame, from the first timestamp.
+pub spec fn Placer.is_playing_jittery_clip(self, times: [Time]) -> Bool {
+  @settings.is_jittery_clip(times)
     and @origin.place == 0
     and times.first() == @origin.time
-    and @origin.shift == 0
+    and @origin.subticks == 0
     and @place == @done + @at
 }
