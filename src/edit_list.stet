@@ -66,9 +66,7 @@ pub fn write(
 
     invariant cutter.places == steps.map(step => step.place)
     invariant if settings.is_perfect_clip(times) or settings.is_jittery_clip(times) {
-      (placer.is_playing_perfect_clip(times) or placer.is_playing_jittery_clip(times))
-        and cutter.ended == []
-        and cutter.open.first == 1
+      placer.is_playing_whole(times) and cutter.ended == [] and cutter.open.first == 1
     }
 
     invariant has_written(pending, cut_lines(cutter.ended, labels))

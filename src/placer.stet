@@ -1,12 +1,12 @@
 // Gives each of a clip's frames a place on a timeline. Places are numbered from 0.
 must not panic
 
-part placer_lemmas, placer_rules
+part placer_lemmas, placer_rules, placer_whole_clips
 
 import ./fraction { Ratio }
 import ./frames { Frame, Halves, TicksPerSecond, Time, max_frames }
 import ./steady { SteadyClock }
-import ./stretches { Stretch, first_stretch }
+import ./stretches { Stretch, first_stretch, never_goes_backward }
 import ./timeline_rate { TimelineRate }
 import ./timing { Timing }
 
@@ -91,21 +91,15 @@ pub fn Placer.new(times: [Time], settings: Settings) -> Placer {
   claim result.is_first(times, settings) and result.is_in(times)
   claim result.stretch == first_stretch(times, settings.ticks, settings.halves)
   claim result.timing == result.stretch.timing_preferring(settings.rate.rate())
-  claim if settings.is_perfect_clip(times) { result.is_playing_perfect_clip(times) }
-  claim if settings.is_jittery_clip(times) {
-    result.is_playing_jittery_clip(times) or result.is_playing_perfect_clip(times)
+  claim if settings.is_perfect_clip(times) or settings.is_jittery_clip(times) {
+    result.is_playing_whole(times)
+  } by {
+    whole_clip_begins(result, times, settings)
   }
 
   stretch = first_stretch(times, settings.ticks, settings.halves)
   timing = stretch.timing_preferring(settings.rate.rate())
   origin = settings.origin(0, timing, stretch.frames[0])
-  proof long_ticks_hide_jitter(settings, times)
-  prove if timing.rate == settings.rate.rate() {
-    is_near(0, settings.position(timing.clock(), 0, origin))
-  } by {
-    origin_is_near(settings, timing, stretch.frames[0], origin)
-  }
-
   Placer { settings, stretch, timing, done: 0, at: 0, origin, place: 0 }
 }
 
@@ -118,8 +112,10 @@ pub fn Placer.advance(edit self, times: [Time]) {
       and @timing == @stretch.timing_preferring(@settings.rate.rate())
   }
 
-  claim if (old self).is_playing_perfect_clip(times) { @is_playing_perfect_clip(times) }
-  claim if (old self).is_playing_jittery_clip(times) { @is_playing_jittery_clip(times) }
+  claim if (old self).is_playing_whole(times) { @is_playing_whole(times) } by {
+    perfect_clip_goes_on(old self, self, times)
+    jittery_clip_goes_on(old self, self, times)
+  }
 
   previous = @stretch.frames[@at]
   @at += 1
@@ -138,11 +134,6 @@ pub fn Placer.advance(edit self, times: [Time]) {
   }
 
   if @settings.ticks_are_places() {
-    prove if (old self).is_playing_perfect_clip(times) { frame.time == previous.time + 1 } by {
-      steady_ticks_are_slots(@timing, previous, frame)
-    }
-
-    proof ticks_leave_no_jitter(@settings, @done + @at, frame.time - @origin.time)
     @place += frame.time - previous.time
     return
   }
@@ -150,18 +141,6 @@ pub fn Placer.advance(edit self, times: [Time]) {
   dropped = if @at == 0 { 0 } else { frame.slot - previous.slot - 1 }
   next = @place + 1 - @origin.place
   proof span_is_limited(@settings, @place - @origin.place, previous.time, @origin)
-  prove if (old self).is_playing_perfect_clip(times) {
-    is_near(next, @settings.position(@timing.clock(), frame.slot, @origin))
-  } by {
-    steady_is_near(@settings, @timing, @origin, next)
-  }
-
-  prove if (old self).is_playing_jittery_clip(times) {
-    is_near(next, @settings.position(@timing.clock(), frame.slot, @origin))
-  } by {
-    jitter_is_near(@settings, @timing.clock(), frame, @origin, next)
-  }
-
   settled = @settings.settle(next, next + dropped, @timing, frame, @origin)
   proof span_is_limited(@settings, settled, frame.time, @origin)
   proof later_is_in_sync(

@@ -111,44 +111,3 @@ spec fn Placer.is_placed_after(self, previous: Placer, dropped: Int) -> Bool {
         max(@origin.place + nearest(exact), previous.place)
       }
 }
-
-// Whether the clip kept the timeline's rate and lost nothing.
-pub spec fn Settings.is_perfect_clip(self, times: [Time]) -> Bool {
-  any clock: SteadyClock {
-    clock.has_rate(Ratio { numerator: @rate.frames, denominator: @rate.seconds }, @ticks)
-      and every at in 0..times.size { clock.stamps(at, times[at], @halves) }
-  }
-}
-
-// Whether it's going through a perfect clip at one place for each frame.
-pub spec fn Placer.is_playing_perfect_clip(self, times: [Time]) -> Bool {
-  @timing.rate == @settings.rate.rate()
-    and @stretch.frames.size == times.size
-    and (every at, frame in @stretch.frames { frame.slot == at })
-    and @origin.place == 0
-    and is_near(0, @settings.position(@timing.clock(), 0, @origin))
-    and @place == @at
-}
-
-// Whether so many places are within 0.7 of a place, less half a tick, of so many ticks.
-spec fn Settings.is_jitter(self, places: Int, ticks: Int) -> Bool {
-  place = @place_length()
-  tick = @tick_length()
-  10 * (places * place - ticks * tick).abs() <= 7 * place - 5 * tick
-}
-
-// Whether the clip never goes backward, and its timestamps, counted from the first, are at
-// consecutive places but for jitter.
-pub spec fn Settings.is_jittery_clip(self, times: [Time]) -> Bool {
-  (every at in 1..times.size { times[at - 1] <= times[at] })
-    and every at in 0..times.size { @is_jitter(at, times[at] - times[0]) }
-}
-
-// Whether it's going through a jittery clip at one place for each frame, from the first timestamp.
-pub spec fn Placer.is_playing_jittery_clip(self, times: [Time]) -> Bool {
-  @settings.is_jittery_clip(times)
-    and @origin.place == 0
-    and times.first() == @origin.time
-    and @origin.subticks == 0
-    and @place == @done + @at
-}

@@ -72,7 +72,7 @@ spec fn is_first_in(stretch: Stretch, times: [Time], halves: Halves) -> Bool {
     }
 }
 
-proof fn never_goes_backward(clock: SteadyClock, from: Frame, to: Frame, halves: Halves) {
+pub proof fn never_goes_backward(clock: SteadyClock, from: Frame, to: Frame, halves: Halves) {
   require clock.stamps(from.slot, from.time, halves), clock.stamps(to.slot, to.time, halves)
   require from.slot < to.slot
   claim from.time <= to.time
