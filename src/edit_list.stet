@@ -29,8 +29,8 @@ pub fn write(
   // The stretches are the report's, and each follows the timeline's rate if it can.
   claim if succeeds {
     every step in result.steps {
-      step.stretch == first_stretch(times[step.done..], ticks, halves)
-        and step.timing == step.stretch.timing_preferring(labels.rate.rate())
+      step.cursor.stretch == first_stretch(times[step.cursor.done..], ticks, halves)
+        and step.cursor.timing == step.cursor.stretch.timing_preferring(labels.rate.rate())
     }
   }
 
@@ -55,13 +55,13 @@ pub fn write(
   spec var steps: List<Placer> = [placer]
   for count in 1..times.size {
     invariant steps.size == count and steps[count - 1] == placer
-    invariant placer.done + placer.at + 1 == count
-      and placer.is_in(times)
+    invariant placer.cursor.index() + 1 == count
+      and placer.cursor.is_in(times)
       and placer.settings == settings
     invariant are_steps_of(steps, times, settings)
     invariant every step in steps {
-      step.stretch == first_stretch(times[step.done..], ticks, halves)
-        and step.timing == step.stretch.timing_preferring(labels.rate.rate())
+      step.cursor.stretch == first_stretch(times[step.cursor.done..], ticks, halves)
+        and step.cursor.timing == step.cursor.stretch.timing_preferring(labels.rate.rate())
     }
 
     invariant cutter.places == steps.map(step => step.place)

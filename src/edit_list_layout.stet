@@ -8,7 +8,7 @@ pub spec data EditList { steps: List<Placer>, cuts: List<Cut> }
 spec fn are_steps_of(steps: [Placer], times: [Time], settings: Settings) -> Bool {
   steps.size > 0
     and steps[0].is_first(times, settings)
-    and (every at, step in steps { step.done + step.at == at and step.is_in(times) })
+    and (every at, step in steps { step.cursor.index() == at and step.cursor.is_in(times) })
     and every at in 1..steps.size {
       steps[at].follows(steps[at - 1]) and steps[at - 1].place <= steps[at].place
     }

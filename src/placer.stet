@@ -1,7 +1,7 @@
 // Gives each of a clip's frames a place on a timeline. Places are numbered from 0.
 must not panic
 
-part placer_lemmas, placer_rules, placer_whole_clips
+part placer_cursor, placer_lemmas, placer_rules, placer_whole_clips
 
 import ./fraction { Ratio }
 import ./frames { Frame, Halves, TicksPerSecond, Time, max_frames }
@@ -60,56 +60,48 @@ const max_place: i128 = max_span * max_frames
 
 pub type Place = i128 where 0 <= it <= max_place
 
-// Goes through a clip one frame at a time. `place` is where the frame at `done + at` goes, counting
-// from 0, and that frame is at `at` in its stretch.
+// Goes through a clip one frame at a time. `place` is where the cursor's frame goes.
 pub type Placer {
   pub readonly settings: Settings,
-  pub readonly stretch: Stretch,
-  pub readonly timing: Timing,
-  pub readonly done: Size,
-  pub readonly at: Size,
+  pub readonly cursor: Cursor,
   pub readonly origin: Origin,
   pub readonly place: Place,
 }
-  claim @at < @stretch.frames.size <= max_frames - @done
-  claim every at in 1..@stretch.frames.size {
-    @stretch.frames[at - 1].slot < @stretch.frames[at].slot
-  }
-  claim @timing.ticks_per_second == @settings.ticks
-  claim @timing.clock().explains(@stretch.frames, @settings.halves)
-  claim @origin.place <= @place <= (@done + @at) * max_span
+  claim @cursor.timing.ticks_per_second == @settings.ticks
+  claim @cursor.stretch.halves == @settings.halves
+  claim @origin.place <= @place <= @cursor.index() * max_span
   // Sound stays in sync.
-  claim @settings.is_in_sync(@place - @origin.place, @stretch.frames[@at].time, @origin)
+  claim @settings.is_in_sync(@place - @origin.place, @frame().time, @origin)
   // Where a tick is one place and halves go up, a frame is at its timestamp's place.
   claim if @settings.places_by_timestamp() {
-    @place - @origin.place == @stretch.frames[@at].time - @origin.time
+    @place - @origin.place == @frame().time - @origin.time
   }
 
 // Begins with the clip's first frame.
 pub fn Placer.new(times: [Time], settings: Settings) -> Placer {
   proved require 0 < times.size <= max_frames
-  claim result.is_first(times, settings) and result.is_in(times)
-  claim result.stretch == first_stretch(times, settings.ticks, settings.halves)
-  claim result.timing == result.stretch.timing_preferring(settings.rate.rate())
+  spec first = result.cursor
+  claim result.is_first(times, settings) and first.is_in(times)
+  claim first.stretch == first_stretch(times, settings.ticks, settings.halves)
+  claim first.timing == first.stretch.timing_preferring(settings.rate.rate())
   claim if settings.is_perfect_clip(times) or settings.is_jittery_clip(times) {
     result.is_playing_whole(times)
   } by {
     whole_clip_begins(result, times, settings)
   }
 
-  stretch = first_stretch(times, settings.ticks, settings.halves)
-  timing = stretch.timing_preferring(settings.rate.rate())
-  origin = settings.origin(0, timing, stretch.frames[0])
-  Placer { settings, stretch, timing, done: 0, at: 0, origin, place: 0 }
+  cursor = Cursor(times, 0, settings)
+  origin = settings.origin(0, cursor.timing, cursor.frame())
+  Placer { settings, cursor, origin, place: 0 }
 }
 
-// Moves on to the next frame of the same clip.
+// Moves on to the next frame of the same clip, and places it.
 pub fn Placer.advance(edit self, times: [Time]) {
-  proved require @done + @at + 1 < times.size <= max_frames, @is_in(times)
-  claim @is_in(times) and @follows(old self) and old @place <= @place
-  claim if @at == 0 {
-    @stretch == first_stretch(times[@done..], @settings.ticks, @settings.halves)
-      and @timing == @stretch.timing_preferring(@settings.rate.rate())
+  proved require @cursor.index() + 1 < times.size <= max_frames, @cursor.is_in(times)
+  claim @cursor.is_in(times) and @follows(old self) and old @place <= @place
+  claim if @cursor.at == 0 {
+    @cursor.stretch == first_stretch(times[@cursor.done..], @settings.ticks, @settings.halves)
+      and @cursor.timing == @cursor.stretch.timing_preferring(@settings.rate.rate())
   }
 
   claim if (old self).is_playing_whole(times) { @is_playing_whole(times) } by {
@@ -117,41 +109,25 @@ pub fn Placer.advance(edit self, times: [Time]) {
     jittery_clip_goes_on(old self, self, times)
   }
 
-  previous = @stretch.frames[@at]
-  @at += 1
-  if @at == @stretch.frames.size {
-    @done += @at
-    @at = 0
-    @stretch = first_stretch(times[@done..], @settings.ticks, @settings.halves)
-    @timing = @stretch.timing_preferring(@settings.rate.rate())
-  }
-
-  frame = @stretch.frames[@at]
+  previous = @cursor.frame()
+  @cursor.advance(times, @settings)
+  frame = @cursor.frame()
   if frame.time < previous.time {
+    // A new recording plays straight on, and places are counted from here.
     @place += 1
-    @origin = @settings.origin(@place, @timing, frame)
-    return
-  }
-
-  if @settings.ticks_are_places() {
+    @origin = @settings.origin(@place, @cursor.timing, frame)
+  } else if @settings.ticks_are_places() {
     @place += frame.time - previous.time
-    return
+  } else {
+    // The frame goes near its exact time, but never before the previous one.
+    spec places = @place - @origin.place
+    proof span_is_limited(@settings, places, previous.time, @origin)
+    next = @place + 1 - @origin.place
+    settled = @settings.settle(next, next + @cursor.dropped(), @cursor.timing, frame, @origin)
+    proof span_is_limited(@settings, settled, frame.time, @origin)
+    proof later_is_in_sync(@settings, places, previous.time, settled, frame.time, @origin)
+    @place = max(@place, @origin.place + settled)
   }
-
-  dropped = if @at == 0 { 0 } else { frame.slot - previous.slot - 1 }
-  next = @place + 1 - @origin.place
-  proof span_is_limited(@settings, @place - @origin.place, previous.time, @origin)
-  settled = @settings.settle(next, next + dropped, @timing, frame, @origin)
-  proof span_is_limited(@settings, settled, frame.time, @origin)
-  proof later_is_in_sync(
-    @settings,
-    @place - @origin.place,
-    previous.time,
-    settled,
-    frame.time,
-    @origin,
-  )
-  @place = max(@place, @origin.place + settled)
 }
 
 // Returns the first of `next` and `after_drops` that's at most 0.7 of a place from the frame's

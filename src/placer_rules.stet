@@ -54,53 +54,36 @@ spec fn nearest(exact: Ratio) -> Int {
   (2 * exact.numerator + exact.denominator).floor_div(2 * exact.denominator)
 }
 
-pub spec fn Placer.frame(self) -> Frame { @stretch.frames[@at] }
-
-// Whether its stretch is that part of the clip.
-pub spec fn Placer.is_in(self, times: [Time]) -> Bool {
-  @done + @stretch.frames.size <= times.size
-    and every at, frame in @stretch.frames { frame.time == times[@done + at] }
-}
+pub spec fn Placer.frame(self) -> Frame { @cursor.stretch.frames[@cursor.at] }
 
 pub spec fn Placer.is_first(self, times: [Time], settings: Settings) -> Bool {
   @settings == settings
-    and @done == 0
-    and @at == 0
+    and @cursor.index() == 0
     and @place == 0
     and @origin.place == 0
     and times.first() == @origin.time
-    and @settings.stands_for(@origin, @timing, @frame())
+    and @settings.stands_for(@origin, @cursor.timing, @frame())
 }
 
 // Whether it has the frame after `previous`'s, in the right place.
 pub spec fn Placer.follows(self, previous: Placer) -> Bool {
-  if @settings != previous.settings or @done + @at != previous.done + previous.at + 1 {
-    return false
-  }
-
-  if previous.at + 1 == previous.stretch.frames.size {
-    @at == 0 and @is_placed_after(previous, 0)
-  } else {
-    @done == previous.done
-      and @stretch == previous.stretch
-      and @timing == previous.timing
-      and @is_placed_after(previous, @frame().slot - previous.frame().slot - 1)
-  }
+  @settings == previous.settings and @cursor.follows(previous.cursor) and @is_placed_after(previous)
 }
 
-spec fn Placer.is_placed_after(self, previous: Placer, dropped: Int) -> Bool {
+spec fn Placer.is_placed_after(self, previous: Placer) -> Bool {
   if @frame().time < previous.frame().time {
     return @place == previous.place + 1
       and @origin.place == @place
-      and @settings.stands_for(@origin, @timing, @frame())
+      and @settings.stands_for(@origin, @cursor.timing, @frame())
   }
 
   if @settings.places_by_timestamp() {
     return @origin == previous.origin and @place == @origin.place + @frame().time - @origin.time
   }
 
-  exact = @settings.position(@timing.clock(), @frame().slot, @origin)
+  exact = @settings.position(@cursor.timing.clock(), @frame().slot, @origin)
   next = previous.place + 1
+  dropped = if @cursor.at == 0 { 0 } else { @frame().slot - previous.frame().slot - 1 }
   @origin == previous.origin
     and @place
       == if is_near(next - @origin.place, exact) {

@@ -12,12 +12,12 @@ pub spec fn Settings.is_perfect_clip(self, times: [Time]) -> Bool {
 
 // Whether it's going through a perfect clip at one place for each frame.
 pub spec fn Placer.is_playing_perfect_clip(self, times: [Time]) -> Bool {
-  @timing.rate == @settings.rate.rate()
-    and @stretch.frames.size == times.size
-    and (every at, frame in @stretch.frames { frame.slot == at })
+  @cursor.timing.rate == @settings.rate.rate()
+    and @cursor.stretch.frames.size == times.size
+    and (every at, frame in @cursor.stretch.frames { frame.slot == at })
     and @origin.place == 0
-    and is_near(0, @settings.position(@timing.clock(), 0, @origin))
-    and @place == @at
+    and is_near(0, @settings.position(@cursor.timing.clock(), 0, @origin))
+    and @place == @cursor.at
 }
 
 // Whether so many places are within 0.7 of a place, less half a tick, of so many ticks.
@@ -40,7 +40,7 @@ pub spec fn Placer.is_playing_jittery_clip(self, times: [Time]) -> Bool {
     and @origin.place == 0
     and times.first() == @origin.time
     and @origin.subticks == 0
-    and @place == @done + @at
+    and @place == @cursor.index()
 }
 
 pub spec fn Placer.is_playing_whole(self, times: [Time]) -> Bool {
@@ -49,42 +49,48 @@ pub spec fn Placer.is_playing_whole(self, times: [Time]) -> Bool {
 
 pub proof fn whole_clip_begins(first: Placer, times: [Time], settings: Settings) {
   require 0 < times.size <= max_frames, first.is_first(times, settings)
-  require first.stretch == first_stretch(times, settings.ticks, settings.halves)
-  require first.timing == first.stretch.timing_preferring(settings.rate.rate())
+  require first.cursor.stretch == first_stretch(times, settings.ticks, settings.halves)
+  require first.cursor.timing == first.cursor.stretch.timing_preferring(settings.rate.rate())
   claim if settings.is_perfect_clip(times) { first.is_playing_perfect_clip(times) }
   claim if settings.is_jittery_clip(times) { first.is_playing_whole(times) }
 
   long_ticks_hide_jitter(settings, times)
-  if first.timing.rate == settings.rate.rate() {
-    origin_is_near(settings, first.timing, first.frame(), first.origin)
+  if first.cursor.timing.rate == settings.rate.rate() {
+    origin_is_near(settings, first.cursor.timing, first.frame(), first.origin)
   }
 }
 
 pub proof fn perfect_clip_goes_on(previous: Placer, next: Placer, times: [Time]) {
-  require previous.is_in(times), next.is_in(times), next.follows(previous)
+  require previous.cursor.is_in(times), next.cursor.is_in(times), next.follows(previous)
   claim if previous.is_playing_perfect_clip(times) { next.is_playing_perfect_clip(times) }
 
   if not previous.is_playing_perfect_clip(times) { return }
-  prove next.stretch == previous.stretch and next.timing == previous.timing
-  prove next.frame().slot == next.at and previous.frame().slot + 1 == next.at
-  never_goes_backward(next.timing.clock(), previous.frame(), next.frame(), next.settings.halves)
+  prove next.cursor.stretch == previous.cursor.stretch
+    and next.cursor.timing == previous.cursor.timing
+  prove next.frame().slot == next.cursor.at and previous.frame().slot + 1 == next.cursor.at
+  never_goes_backward(
+    next.cursor.timing.clock(),
+    previous.frame(),
+    next.frame(),
+    next.settings.halves,
+  )
   if next.settings.places_by_timestamp() {
-    steady_ticks_are_slots(next.timing, previous.frame(), next.frame())
+    steady_ticks_are_slots(next.cursor.timing, previous.frame(), next.frame())
   } else {
-    steady_is_near(next.settings, next.timing, next.origin, next.at)
+    steady_is_near(next.settings, next.cursor.timing, next.origin, next.cursor.at)
   }
 }
 
 pub proof fn jittery_clip_goes_on(previous: Placer, next: Placer, times: [Time]) {
-  require previous.is_in(times), next.is_in(times), next.follows(previous)
+  require previous.cursor.is_in(times), next.cursor.is_in(times), next.follows(previous)
   claim if previous.is_playing_jittery_clip(times) { next.is_playing_jittery_clip(times) }
 
   if not previous.is_playing_jittery_clip(times) { return }
-  place = next.done + next.at
+  place = next.cursor.index()
   if next.settings.places_by_timestamp() {
     ticks_leave_no_jitter(next.settings, place, next.frame().time - previous.origin.time)
   } else {
-    jitter_is_near(next.settings, next.timing.clock(), next.frame(), previous.origin, place)
+    jitter_is_near(next.settings, next.cursor.timing.clock(), next.frame(), previous.origin, place)
   }
 }
 
