@@ -30,7 +30,7 @@ pub fn write(
   claim if succeeds {
     every step in result.steps {
       step.cursor.stretch == first_stretch(times[step.cursor.done..], ticks, halves)
-        and step.cursor.timing == step.cursor.stretch.timing_preferring(labels.rate.rate())
+        and step.cursor.timing == step.cursor.stretch.timing_preferring(labels.rate)
     }
   }
 
@@ -61,7 +61,7 @@ pub fn write(
     invariant are_steps_of(steps, times, settings)
     invariant every step in steps {
       step.cursor.stretch == first_stretch(times[step.cursor.done..], ticks, halves)
-        and step.cursor.timing == step.cursor.stretch.timing_preferring(labels.rate.rate())
+        and step.cursor.timing == step.cursor.stretch.timing_preferring(labels.rate)
     }
 
     invariant cutter.places == steps.map(step => step.place)

@@ -8,7 +8,7 @@ import ./edit_list
 import ./frames { Halves, TicksPerSecond, Time }
 import ./report
 import ./timecode { Labels, Timecode, midnight }
-import ./timeline_rate { TimelineRate }
+import ./standards { StandardRate }
 import ./timestamps
 
 // Recovers the exact frame rate behind rounded timestamps, and marks where it changes.
@@ -20,7 +20,7 @@ data Options {
   show: report.Show = :all,            // what to print
   halves: Halves = :up,                // which way half a tick was rounded
   snap: Bool,                          // use the nearest standard rate within 1%, if it fits
-  timeline: TimelineRate?,             // print an edit list for a timeline at this standard rate
+  timeline: StandardRate?,             // print an edit list for a timeline at this standard rate
   start: Timecode?,                    // the timeline's first timecode (00:00:00:00 by default)
 } where start is none or timeline is not none, "--start needs --timeline"
 

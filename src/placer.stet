@@ -7,30 +7,30 @@ import ./fraction { Ratio }
 import ./frames { Frame, Halves, TicksPerSecond, Time, max_frames }
 import ./steady { SteadyClock }
 import ./stretches { Stretch, first_stretch, never_goes_backward }
-import ./timeline_rate { TimelineRate }
+import ./standards { StandardRate }
 import ./timing { Timing }
 
-pub data Settings { rate: TimelineRate, ticks: TicksPerSecond, halves: Halves }
+pub data Settings { rate: StandardRate, ticks: TicksPerSecond, halves: Halves }
 
 // Whether a tick is one place, and halves go up. Then a clip at the timeline's rate steps by
 // exactly a tick, so any other step shows just where frames were lost or added.
 fn Settings.ticks_are_places(self) -> Bool {
   claim result == @places_by_timestamp()
 
-  @halves == :up and @rate.frames == @ticks * @rate.seconds
+  @halves == :up and @rate.frames == @ticks * Int(@rate.seconds)
 }
 
 // Whether a tick is longer than a place.
 fn Settings.ticks_are_long(self) -> Bool {
   claim result == @has_long_ticks()
 
-  @rate.frames > @ticks * @rate.seconds
+  @rate.frames > @ticks * Int(@rate.seconds)
 }
 
 // The placer measures time in subticks, which are small enough that a tick and a tenth of a place
 // are each a whole number of them.
 fn Settings.subticks_per_tick(self) -> u32 { u32(10 * @rate.frames) }
-fn Settings.subticks_per_tenth(self) -> Int { @rate.seconds * @ticks }
+fn Settings.subticks_per_tenth(self) -> Int { @ticks * Int(@rate.seconds) }
 
 // The place that others are counted from. It stands for a timestamp plus a few subticks.
 pub data Origin { place: Place, time: Time, subticks: Subticks = 0 }
@@ -43,9 +43,7 @@ fn Settings.origin(self, place: Place, timing: Timing, frame: Frame) -> Origin {
   claim result.place == place and @stands_for(result, timing, frame)
   claim @is_in_sync(0, frame.time, result)
 
-  if not @ticks_are_long() or timing.rate != @rate.rate() {
-    return Origin { place, time: frame.time }
-  }
+  if not @ticks_are_long() or timing.rate != @rate { return Origin { place, time: frame.time } }
 
   // At the timeline's own rate, this is whole.
   (subticks, _) = timing.elapsed(frame, frame.time, @subticks_per_tick())
@@ -83,7 +81,7 @@ pub fn Placer.new(times: [Time], settings: Settings) -> Placer {
   spec first = result.cursor
   claim result.is_first(times, settings) and first.is_in(times)
   claim first.stretch == first_stretch(times, settings.ticks, settings.halves)
-  claim first.timing == first.stretch.timing_preferring(settings.rate.rate())
+  claim first.timing == first.stretch.timing_preferring(settings.rate)
   claim if settings.is_perfect_clip(times) or settings.is_jittery_clip(times) {
     result.is_playing_whole(times)
   } by {
@@ -101,7 +99,7 @@ pub fn Placer.advance(edit self, times: [Time]) {
   claim @cursor.is_in(times) and @follows(old self) and old @place <= @place
   claim if @cursor.at == 0 {
     @cursor.stretch == first_stretch(times[@cursor.done..], @settings.ticks, @settings.halves)
-      and @cursor.timing == @cursor.stretch.timing_preferring(@settings.rate.rate())
+      and @cursor.timing == @cursor.stretch.timing_preferring(@settings.rate)
   }
 
   claim if (old self).is_playing_whole(times) { @is_playing_whole(times) } by {

@@ -10,7 +10,7 @@ fn places(
   halves: Halves = :up,
 ) -> List<i128> {
   settings = Settings {
-    rate: TimelineRate.read(rate) else panic("that isn't a rate"),
+    rate: StandardRate.read(rate) else panic("that isn't a rate"),
     ticks,
     halves,
   }
@@ -59,11 +59,11 @@ test "places don't have to fit in 64 bits" {
 }
 
 test "a clip that kept the timeline's rate stays in step" (halves: Halves, from: u16) {
-  for (frames, seconds) in standard_rates {
-    rate = TimelineRate { frames, seconds: Int(seconds) }
-    whole = frames.ceil_div(rate.seconds)
+  for rate in standard_rates {
+    (frames, seconds) = (rate.frames, Int(rate.seconds))
+    whole = frames.ceil_div(seconds)
     for ticks in [1, 10, whole - 1, whole, 1000, 90_000] {
-      times = recording(frames, rate.seconds, ticks, from, Int(from) + 50)
+      times = recording(frames, seconds, ticks, from, Int(from) + 50)
       expect places(rate.text(), times, ticks, halves) == List.filled_by(50, n => i128(n))
     }
   }
@@ -74,12 +74,12 @@ test "jitter of up to 0.7 of a place, less half a tick, moves no frame" (
   halves: Halves,
 ) {
   var rng = random.new(seed)
-  for (frames, seconds) in standard_rates {
-    rate = TimelineRate { frames, seconds: Int(seconds) }
+  for rate in standard_rates {
+    (frames, seconds) = (rate.frames, Int(rate.seconds))
     for ticks in [600, 1000, 90_000] {
       // These are in tenths of a tick, over `frames`.
-      place = 10 * rate.seconds * ticks
-      jitter = 7 * rate.seconds * ticks - 5 * frames
+      place = 10 * seconds * ticks
+      jitter = 7 * seconds * ticks - 5 * frames
       var times: List<Time> = [rng.between(-1000, 1000)]
       for n in 1..40 {
         earliest = max(times[0] + (n * place - jitter).ceil_div(10 * frames), times[n - 1])
@@ -100,8 +100,8 @@ test "where a tick is a place, the places step as the timestamps do" (seed: u64)
     expected.push(expected[n] + if step < 0 { 1 } else { step })
   }
 
-  for (frames, seconds) in standard_rates {
-    if seconds == 1 { expect places("{frames}", times, frames) == expected }
+  for rate in standard_rates {
+    if rate.seconds == 1 { expect places(rate.text(), times, rate.frames) == expected }
   }
 }
 

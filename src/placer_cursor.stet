@@ -21,10 +21,10 @@ fn Cursor.new(times: [Time], done: Size, settings: Settings) -> Cursor {
   proved require done < times.size <= max_frames
   claim result.done == done and result.at == 0 and result.is_in(times)
   claim result.stretch == first_stretch(times[done..], settings.ticks, settings.halves)
-  claim result.timing == result.stretch.timing_preferring(settings.rate.rate())
+  claim result.timing == result.stretch.timing_preferring(settings.rate)
 
   stretch = first_stretch(times[done..], settings.ticks, settings.halves)
-  timing = stretch.timing_preferring(settings.rate.rate())
+  timing = stretch.timing_preferring(settings.rate)
   Cursor { stretch, timing, done, at: 0 }
 }
 
@@ -33,7 +33,7 @@ fn Cursor.advance(edit self, times: [Time], settings: Settings) {
   claim @is_in(times) and @follows(old self)
   claim if @at == 0 {
     @stretch == first_stretch(times[@done..], settings.ticks, settings.halves)
-      and @timing == @stretch.timing_preferring(settings.rate.rate())
+      and @timing == @stretch.timing_preferring(settings.rate)
   }
 
   if @at + 1 < @stretch.frames.size {

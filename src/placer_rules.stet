@@ -34,7 +34,7 @@ spec fn Settings.position(self, clock: SteadyClock, slot: Int, origin: Origin) -
 // frame follows the timeline's rate, or otherwise for its timestamp.
 spec fn Settings.stands_for(self, origin: Origin, timing: Timing, frame: Frame) -> Bool {
   origin.time == frame.time
-    and if @has_long_ticks() and timing.rate == @rate.rate() {
+    and if @has_long_ticks() and timing.rate == @rate {
       @position(timing.clock(), frame.slot, origin).numerator == 0
     } else {
       origin.subticks == 0

@@ -5,14 +5,14 @@ part of placer
 // Whether the clip kept the timeline's rate and lost nothing.
 pub spec fn Settings.is_perfect_clip(self, times: [Time]) -> Bool {
   any clock: SteadyClock {
-    clock.has_rate(Ratio { numerator: @rate.frames, denominator: @rate.seconds }, @ticks)
+    clock.has_rate(@rate.ratio(), @ticks)
       and every at in 0..times.size { clock.stamps(at, times[at], @halves) }
   }
 }
 
 // Whether it's going through a perfect clip at one place for each frame.
 pub spec fn Placer.is_playing_perfect_clip(self, times: [Time]) -> Bool {
-  @cursor.timing.rate == @settings.rate.rate()
+  @cursor.timing.rate == @settings.rate
     and @cursor.stretch.frames.size == times.size
     and (every at, frame in @cursor.stretch.frames { frame.slot == at })
     and @origin.place == 0
@@ -50,12 +50,12 @@ pub spec fn Placer.is_playing_whole(self, times: [Time]) -> Bool {
 pub proof fn whole_clip_begins(first: Placer, times: [Time], settings: Settings) {
   require 0 < times.size <= max_frames, first.is_first(times, settings)
   require first.cursor.stretch == first_stretch(times, settings.ticks, settings.halves)
-  require first.cursor.timing == first.cursor.stretch.timing_preferring(settings.rate.rate())
+  require first.cursor.timing == first.cursor.stretch.timing_preferring(settings.rate)
   claim if settings.is_perfect_clip(times) { first.is_playing_perfect_clip(times) }
   claim if settings.is_jittery_clip(times) { first.is_playing_whole(times) }
 
   long_ticks_hide_jitter(settings, times)
-  if first.cursor.timing.rate == settings.rate.rate() {
+  if first.cursor.timing.rate == settings.rate {
     origin_is_near(settings, first.cursor.timing, first.frame(), first.origin)
   }
 }
@@ -97,14 +97,14 @@ pub proof fn jittery_clip_goes_on(previous: Placer, next: Placer, times: [Time])
 // The origin stands for the frame's exact time, or else for a timestamp that's at most half a tick
 // from that, and so at most half a place.
 proof fn origin_is_near(settings: Settings, timing: Timing, frame: Frame, origin: Origin) {
-  require timing.rate == settings.rate.rate(), settings.stands_for(origin, timing, frame)
+  require timing.rate == settings.rate, settings.stands_for(origin, timing, frame)
   require timing.clock().stamps(frame.slot, frame.time, :either)
   claim is_near(0, settings.position(timing.clock(), frame.slot, origin))
 }
 
 // At the timeline's own rate, each frame is as far from its place as the first is from the origin.
 proof fn steady_is_near(settings: Settings, timing: Timing, origin: Origin, slot: Int) {
-  require timing.rate == settings.rate.rate(), timing.ticks_per_second == settings.ticks
+  require timing.rate == settings.rate, timing.ticks_per_second == settings.ticks
 
   spec first = settings.position(timing.clock(), 0, origin)
   spec exact = settings.position(timing.clock(), slot, origin)
@@ -152,10 +152,7 @@ proof fn long_ticks_hide_jitter(settings: Settings, times: [Time]) {
       scale: settings.rate.frames,
     }
 
-    prove clock.has_rate(
-      Ratio { numerator: settings.rate.frames, denominator: settings.rate.seconds },
-      settings.ticks,
-    )
+    prove clock.has_rate(settings.rate.ratio(), settings.ticks)
     prove every at in 0..times.size { clock.stamps(at, times[at], settings.halves) }
   }
 }

@@ -181,21 +181,11 @@ pub fn Stretch.standard_alternatives(self) -> List<Timing> {
   }
 
   // None that fits is left out.
-  claim every (frames, seconds) in standard_rates {
-    if fits(
-      @frames,
-      Ratio { numerator: frames, denominator: seconds },
-      @timing.ticks_per_second,
-      @halves,
-    ) {
-      (result + [@timing]).any(
-        timing => timing.rate.frames == frames and timing.rate.seconds == seconds
-      )
-    }
+  claim every rate in standard_rates {
+    if @is_fit_by(rate) { (result + [@timing]).any(timing => timing.rate == rate) }
   }
 
-  standard_rates.filter_map(((frames, seconds)) => {
-    rate = Rate { frames, seconds }
+  standard_rates.filter_map(rate => {
     if rate == @timing.rate or not @rates.has(rate.fraction()) { return none }
     fit(@frames, @timing.ticks_per_second, rate, @halves)
   })
@@ -226,20 +216,19 @@ pub fn Stretch.timing_preferring(self, preferred: Rate) -> Timing {
   claim result.clock().explains(@frames, @halves)
   claim if @is_fit_by(preferred) {
     result.rate == preferred
-  } else if any (frames, seconds) in standard_rates { @is_fit_by(Rate { frames, seconds }) } {
-    standard_rates.has((result.rate.frames, result.rate.seconds))
-      and every (frames, seconds) in standard_rates {
-        if @is_fit_by(Rate { frames, seconds }) {
-          result.rate.frames * seconds <= frames * result.rate.seconds
-        }
+  } else if any rate in standard_rates { @is_fit_by(rate) } {
+    standard_rates.any(rate => rate == result.rate) and every rate in standard_rates {
+      if @is_fit_by(rate) {
+        result.rate.frames * rate.seconds <= rate.frames * result.rate.seconds
       }
+    }
   } else {
     result == @timing
   }
 
   if @timing_at(preferred) is some(timing) { return timing }
-  for (frames, seconds) in standard_rates {
-    if @timing_at(Rate { frames, seconds }) is some(timing) { return timing }
+  for rate in standard_rates {
+    if @timing_at(rate) is some(timing) { return timing }
   }
 
   @timing

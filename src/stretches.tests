@@ -122,11 +122,11 @@ test "frames that are taken out of a recording are found exactly" (seed: u64) {
 }
 
 test "a standard rate is always chosen or offered" (from: u16, count: u8) {
-  (frames, seconds) = standard_rates[each(0..standard_rates.size)]
-  times = recording(frames, Int(seconds), 1000, from, Int(from) + count + 2)
+  rate = each(standard_rates)
+  times = recording(rate.frames, Int(rate.seconds), 1000, from, Int(from) + count + 2)
   stretch = first_stretch(times, 1000, each(Halves.all))
   offered = stretch.standard_alternatives() + [stretch.timing]
-  expect offered.count(timing => timing.rate == Rate { frames, seconds }) == 1
+  expect offered.count(timing => timing.rate == rate) == 1
 }
 
 test "the ends of the ranges" {
@@ -228,11 +228,12 @@ expect snapped_rate([0, 40, 81, 121, 161, 201]) == "124/5"
 expect snapped_rate([0, 40, 81, 121, 161, 201], :either) == "25/1"
 
 test "two seconds at a standard rate snap to it, with the offset that was offered" (from: u16) {
-  (frames, seconds) = standard_rates[each(0..standard_rates.size)]
-  times = recording(frames, Int(seconds), 1000, from, from + 2 * frames / Int(seconds))
+  rate = each(standard_rates)
+  count = 2 * rate.frames / Int(rate.seconds)
+  times = recording(rate.frames, Int(rate.seconds), 1000, from, from + count)
   own = first_stretch(times, 1000, :up)
   snapped = own.snapped()
-  expect snapped.timing.rate == Rate { frames, seconds }
+  expect snapped.timing.rate == rate
   expect (own.standard_alternatives() + [own.timing]).has(snapped.timing)
   expect snapped.frames == own.frames and snapped.rates == own.rates
 }

@@ -3,7 +3,8 @@ must not panic
 
 part timecode_rules
 
-import ./timeline_rate { TimelineRate }
+import ./standards { StandardRate }
+import ./timing { Rate }
 
 pub data Timecode {
   hours: Hour,
@@ -59,7 +60,7 @@ pub table BadStart | message: LogLine {
 // A timeline's labels. A second has `per_second` of them, but the first `left_out` are missing from
 // each minute that isn't a multiple of ten.
 pub type Labels {
-  pub readonly rate: TimelineRate,
+  pub readonly rate: StandardRate,
   pub readonly start: Timecode,
   per_second: PerSecond,
   left_out: LeftOut,
@@ -71,11 +72,11 @@ pub type Labels {
 type PerSecond = Int where 24 <= it <= 120
 type LeftOut = Int where 0 <= it <= 4
 
-pub fn Labels.new(rate: TimelineRate, start: Timecode) -> Labels {
+pub fn Labels.new(rate: StandardRate, start: Timecode) -> Labels {
   claim succeeds == start.is_label_at(rate)
   claim if succeeds { result.rate == rate and result.start == start }
 
-  per_second = rate.frames.ceil_div(rate.seconds)
+  per_second = rate.frames.ceil_div(Int(rate.seconds))
   left_out = match (start.is_drop_frame, rate.frames, rate.seconds) {
     (false, _, _) => 0
     (true, 30000, 1001) => 2

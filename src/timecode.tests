@@ -1,6 +1,6 @@
 fn labels(rate: Str, start: Str) -> Labels {
   Labels(
-    TimelineRate.read(rate) else panic("that isn't a rate"),
+    StandardRate.read(rate) else panic("that isn't a rate"),
     Timecode.read(start) else panic("that isn't a timecode"),
   )
 }

@@ -12,19 +12,19 @@ pub spec fn Timecode.written(self) -> [u8] {
 }
 
 // How many labels drop-frame leaves out at a time. It's only for the rates that have some.
-spec fn left_out_at(rate: TimelineRate) -> LeftOut {
-  if rate == TimelineRate { frames: 30000, seconds: 1001 } { return 2 }
-  if rate == TimelineRate { frames: 60000, seconds: 1001 } { 4 } else { 0 }
+spec fn left_out_at(rate: StandardRate) -> LeftOut {
+  if rate == Rate { frames: 30000, seconds: 1001 } { return 2 }
+  if rate == Rate { frames: 60000, seconds: 1001 } { 4 } else { 0 }
 }
 
 // Whether a timeline at this rate has the label.
-pub spec fn Timecode.is_label_at(self, rate: TimelineRate) -> Bool {
+pub spec fn Timecode.is_label_at(self, rate: StandardRate) -> Bool {
   if @frames * rate.seconds >= rate.frames { return false }
   if not @is_drop_frame { return true }
   left_out_at(rate) > 0 and (@frames >= left_out_at(rate) or @seconds > 0 or @minutes % 10 == 0)
 }
 
-spec fn Timecode.next(self, rate: TimelineRate) -> Timecode {
+spec fn Timecode.next(self, rate: StandardRate) -> Timecode {
   if (@frames + 1) * rate.seconds < rate.frames { return Timecode { ..self, frames: @frames + 1 } }
   if @seconds < 59 { return Timecode { ..self, seconds: @seconds + 1, frames: 0 } }
   if @minutes == 59 {
@@ -36,7 +36,7 @@ spec fn Timecode.next(self, rate: TimelineRate) -> Timecode {
 }
 
 // The label that's this many places later.
-pub spec fn Timecode.after(self, places: Int, rate: TimelineRate) -> Timecode {
+pub spec fn Timecode.after(self, places: Int, rate: StandardRate) -> Timecode {
   if places <= 0 { self } else { @after(places - 1, rate).next(rate) }
 }
 
