@@ -121,7 +121,8 @@ pub fn Placer.advance(edit self, times: [Time]) {
     spec places = @place - @origin.place
     proof span_is_limited(@settings, places, previous.time, @origin)
     next = @place + 1 - @origin.place
-    settled = @settings.settle(next, next + @cursor.dropped(), @cursor.timing, frame, @origin)
+    dropped = if @cursor.at == 0 { 0 } else { frame.slot - previous.slot - 1 }
+    settled = @settings.settle(next, next + dropped, @cursor.timing, frame, @origin)
     proof span_is_limited(@settings, settled, frame.time, @origin)
     proof later_is_in_sync(@settings, places, previous.time, settled, frame.time, @origin)
     @place = max(@place, @origin.place + settled)

@@ -16,8 +16,9 @@ pub type Cursor {
   claim @timing.ticks_per_second == @stretch.timing.ticks_per_second
   claim @timing.clock().explains(@stretch.frames, @stretch.halves)
 
-// Begins the stretch that comes after the first `done` frames.
-fn Cursor.new(times: [Time], done: Size, settings: Settings) -> Cursor {
+// Begins the stretch that comes after the first `done` frames. It's inline because a clip can
+// have a stretch for every frame.
+inline fn Cursor.new(times: [Time], done: Size, settings: Settings) -> Cursor {
   proved require done < times.size <= max_frames
   claim result.done == done and result.at == 0 and result.is_in(times)
   claim result.stretch == first_stretch(times[done..], settings.ticks, settings.halves)
@@ -44,15 +45,6 @@ fn Cursor.advance(edit self, times: [Time], settings: Settings) {
 }
 
 fn Cursor.frame(self) -> Frame { @stretch.frames[@at] }
-
-// How many frames were likely dropped just before this one.
-fn Cursor.dropped(self) -> Size {
-  if @at == 0 {
-    0
-  } else {
-    @stretch.frames[@at].slot - @stretch.frames[@at - 1].slot - 1
-  }
-}
 
 // How many of the clip's frames come before this one.
 pub spec fn Cursor.index(self) -> Int { @done + @at }
