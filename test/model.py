@@ -3,6 +3,7 @@
 # and compares them with the program's, byte for byte. This covers the wording of numbers, which no
 # claim does.
 import itertools, math, os, random, subprocess
+from collections import namedtuple
 from fractions import Fraction
 
 MAX_TIME, MAX_TICKS = 4 * 10**18, 2**32 - 1
@@ -11,12 +12,20 @@ STANDARD = sorted(
     [Fraction(n) for n in (24, 25, 30, 48, 50, 60, 100, 120)]
     + [Fraction(n * 1000, 1001) for n in (24, 30, 48, 60, 120)]
 )
-snaps = set()  # Each standard rate that another was near, and whether it fit.
+
+# `done` frames of the clip come before it, and `frames` has (slot, time) pairs. `rates` is the range of
+# rates that fit, and `own` the simplest of those. A lone frame has neither.
+Stretch = namedtuple("Stretch", "done frames rates own")
 
 
 def is_within(less, more, either):
     """The very end of a range only fits if halves go either way."""
     return less <= more if either else less < more
+
+
+def fits(rate, rates, either):
+    low, high = rates
+    return is_within(low, rate, either) and is_within(rate, high, either)
 
 
 def narrowed(periods, frames, slot, time, either):
@@ -50,20 +59,34 @@ def first_stretch(times, either):
 def simplest(low, high, either):
     whole = math.floor(low)
     for rate in (whole, whole + 1):
-        if is_within(low, rate, either) and is_within(rate, high, either):
+        if fits(rate, (low, high), either):
             return Fraction(rate)
     rest = simplest(1 / (high - whole), 1 / (low - whole) if low > whole else math.inf, either)
     return whole + 1 / rest
 
 
-def snapped(rate, low, high, either):
-    """The nearest standard rate within 1%, or the lower at a tie. It has to fit, by rule 1."""
-    near = sorted((abs(rate - other), other) for other in STANDARD if abs(rate - other) <= other / 100)
-    fitting = [other for _, other in near if is_within(low, other, either) and is_within(other, high, either)]
-    if near and rate != near[0][1]:
-        snaps.add((near[0][1], bool(fitting)))
+def stretches(times, ticks, either):
+    done = 0
+    while done < len(times):
+        frames, (shortest, longest) = first_stretch(times[done:], either)
+        if len(frames) == 1:
+            yield Stretch(done, frames, None, None)
+        else:
+            rates = ticks / longest, ticks / shortest if shortest else math.inf
+            yield Stretch(done, frames, rates, simplest(*rates, either))
+        done += len(frames)
+
+
+def near_standards(rate):
+    """The standard rates within 1%, from the nearest on, with the lower first at a tie."""
+    near = [other for other in STANDARD if abs(rate - other) <= other / 100]
+    return sorted(near, key=lambda other: (abs(rate - other), other))
+
+
+def snapped(stretch, either):
+    """The nearest standard rate that fits, as rule 1 says it must, or else the stretch's own."""
     # The program tries only the nearest. This shows that a further one never fits where that doesn't.
-    return fitting[0] if fitting else rate
+    return next((rate for rate in near_standards(stretch.own) if fits(rate, stretch.rates, either)), stretch.own)
 
 
 def offset(frames, period, either):
@@ -77,6 +100,19 @@ def offset(frames, period, either):
             return min(starts) + HALF  # It's the only one.
     assert least <= most
     return Fraction(min(max(frames[0][1] * step, least), most), step)
+
+
+def moments_at(frames, ticks, rate, either):
+    """Each frame's exact time at a rate that fits. A lone frame's is its timestamp."""
+    if len(frames) == 1:
+        return [Fraction(frames[0][1])]
+    start = offset(frames, ticks / rate, either)
+    return [start + slot * ticks / rate for slot, _ in frames]
+
+
+def drops(frames):
+    """How many frames were likely dropped just before each one."""
+    return [0] + [later - earlier - 1 for (earlier, _), (later, _) in zip(frames, frames[1:])]
 
 
 def decimal(number, rounding):
@@ -96,65 +132,55 @@ def clock_texts(frames, ticks, rate, either):
     )
 
 
-def report(times, ticks, new_ticks, show, either, snap):
-    """Yields each line, with the value of --show that has it besides `all`."""
-    done = number = 0
-    while done < len(times):
-        frames, (shortest, longest) = first_stretch(times[done:], either)
-        number += 1
-        moments = [Fraction(times[done])]
-        if len(frames) == 1:
-            lines = [f"stretch {number}: frame {done + 1} alone, at tick {times[done]}"]
+def range_text(rates, either):
+    lowest = decimal(rates[0], math.floor)
+    if rates[1] == math.inf:
+        return f"{lowest} fps or more" if either else f"above {lowest} fps"
+    return f"{lowest} to {decimal(rates[1], math.ceil)} fps"
+
+
+def findings(number, stretch, rate, moments, ticks, show, either):
+    """Yields the lines that come before a stretch's new times."""
+    done, frames, rates, _ = stretch
+    if len(frames) == 1:
+        yield f"stretch {number}: frame {done + 1} alone, at tick {frames[0][1]}"
+        return
+    yield f"stretch {number}: frames {done + 1} to {done + len(frames)}, ticks {frames[0][1]} to {frames[-1][1]}"
+    yield "  rate: %s\n  offset: %s" % clock_texts(frames, ticks, rate, either)
+    yield f"  possible rates: {range_text(rates, either)}"
+    for other in STANDARD:
+        if fits(other, rates, either) and other != rate:
+            yield "  also fits: %s, offset %s" % clock_texts(frames, ticks, other, either)
+    for frame, dropped in enumerate(drops(frames), done + 1):
+        if dropped:
+            yield f"  likely dropped: {dropped} before frame {frame}"
+    down = [done + at + 1 for at, (_, time) in enumerate(frames) if moments[at] == time + HALF]
+    if down:
+        listed = f" (frame{'s' * (len(down) > 1)} {', '.join(map(str, down))})"
+        yield f"  halves rounded down: {len(down)}{listed * (show == 'all')}"
+
+
+def report(found, ticks, new_ticks, show, either, snap):
+    """Yields each line, for the stretches that were found."""
+    for number, stretch in enumerate(found, 1):
+        rate = snapped(stretch, either) if snap and stretch.own else stretch.own
+        moments = moments_at(stretch.frames, ticks, rate, either)
+        new_times = [rounded(moment * new_ticks / ticks) for moment in moments]
+        if show == "times":
+            yield from map(str, new_times)
         else:
-            low, high = ticks / longest, ticks / shortest if shortest else math.inf
-            rate = simplest(low, high, either)
-            if snap:
-                rate = snapped(rate, low, high, either)
-            start = offset(frames, ticks / rate, either)
-            moments = [start + slot * ticks / rate for slot, _ in frames]
-            lowest = decimal(low, math.floor)
-            if shortest:
-                span = f"{lowest} to {decimal(high, math.ceil)} fps"
-            else:
-                span = f"{lowest} fps or more" if either else f"above {lowest} fps"
-            lines = [
-                f"stretch {number}: frames {done + 1} to {done + len(frames)}, "
-                f"ticks {frames[0][1]} to {frames[-1][1]}",
-                "  rate: %s\n  offset: %s" % clock_texts(frames, ticks, rate, either),
-                f"  possible rates: {span}",
-            ]
-            for other in STANDARD:
-                if is_within(low, other, either) and is_within(other, high, either) and other != rate:
-                    texts = clock_texts(frames, ticks, other, either)
-                    lines.append("  also fits: %s, offset %s" % texts)
-            for at in range(1, len(frames)):
-                if dropped := frames[at][0] - frames[at - 1][0] - 1:
-                    lines.append(f"  likely dropped: {dropped} before frame {done + at + 1}")
-            down = [at + 1 for at, moment in enumerate(moments, done) if moment == times[at] + HALF]
-            if down:
-                listed = f" (frame{'s' * (len(down) > 1)} {', '.join(map(str, down))})"
-                lines.append(f"  halves rounded down: {len(down)}{listed * (show == 'all')}")
-        yield from (("stretches", line) for line in lines)
-        yield "all", f"  times at {new_ticks} ticks a second:"
-        yield from (("times", f"    {rounded(moment * new_ticks / ticks)}") for moment in moments)
-        done += len(frames)
+            yield from findings(number, stretch, rate, moments, ticks, show, either)
+        if show == "all":
+            yield f"  times at {new_ticks} ticks a second:"
+            yield from (f"    {time}" for time in new_times)
 
 
 def exact_times(times, ticks, rate, either):
     """Yields each frame's exact time for a timeline, the likely drops just before it, and its rate."""
-    while times:
-        frames, (shortest, longest) = first_stretch(times, either)
-        if len(frames) == 1:
-            yield Fraction(times[0]), 0, rate
-        else:
-            low, high = ticks / longest, ticks / shortest if shortest else math.inf
-            rates = [rate] + STANDARD + [simplest(low, high, either)]
-            chosen = next(r for r in rates if is_within(low, r, either) and is_within(r, high, either))
-            start, previous = offset(frames, ticks / chosen, either), -1
-            for slot, _ in frames:
-                yield start + slot * ticks / chosen, slot - previous - 1, chosen
-                previous = slot
-        times = times[len(frames) :]
+    for _, frames, rates, own in stretches(times, ticks, either):
+        chosen = next(r for r in [rate] + STANDARD + [own] if fits(r, rates, either)) if own else rate
+        for moment, dropped in zip(moments_at(frames, ticks, chosen, either), drops(frames)):
+            yield moment, dropped, chosen
 
 
 def find_places(times, ticks, rate, either):
@@ -230,17 +256,15 @@ def make_shot(rng, ticks):
 
 
 def check_report(rng, clip, ticks, new_ticks, either, snap):
+    """Returns the clip's stretches and its report."""
     show = rng.choice(["all", "all", "stretches", "times"])
-    expected = "".join(
-        (line.strip() if show == "times" else line) + "\n"
-        for part, line in report(clip, ticks, new_ticks, show, either, snap)
-        if show in ("all", part)
-    )
+    found = list(stretches(clip, ticks, either))
+    expected = "".join(line + "\n" for line in report(found, ticks, new_ticks, show, either, snap))
     command = [os.environ["PROGRAM"], "-t", str(ticks), "-n", str(new_ticks), "-s", show]
     command += ["--halves", "either"] * either + ["--snap"] * snap
     actual = subprocess.check_output(command, input="\n".join(map(str, clip)), text=True)
     assert actual == expected, f"{command[1:]} on {clip} gave\n{actual}and not\n{expected}"
-    return expected
+    return found, expected
 
 
 def check_edit_list(clip, ticks, rate, start, mark, either):
@@ -253,42 +277,66 @@ def check_edit_list(clip, ticks, rate, start, mark, either):
     return expected
 
 
-rng, seen = random.Random(1), ""
-for either in [False] * 600 + [True] * 600:
-    ticks, new_ticks = (rng.choice([1, 30, 1000, 1000, 90000, MAX_TICKS]) for _ in "ab")
-    seen += check_report(rng, make_clip(rng, ticks, either), ticks, new_ticks, either, snap=False)
+def compare_reports(rng):
+    seen = ""
+    for either in [False] * 600 + [True] * 600:
+        ticks, new_ticks = (rng.choice([1, 30, 1000, 1000, 90000, MAX_TICKS]) for _ in "ab")
+        _, text = check_report(rng, make_clip(rng, ticks, either), ticks, new_ticks, either, snap=False)
+        seen += text
 
-# The clips have to reach every kind of line.
-kinds = ["alone", "above", "or more", "likely dropped", " + ", " - ", "(frame ", "(frames ", "down: 1\n"]
-for words in kinds + [f"fits: {r} " for r in STANDARD]:
-    assert words in seen, words
+    # The clips have to reach every kind of line.
+    kinds = ["alone", "above", "or more", "likely dropped", " + ", " - ", "(frame ", "(frames ", "down: 1\n"]
+    for words in kinds + [f"fits: {r} " for r in STANDARD]:
+        assert words in seen, words
 
-seen = ""
-for either in [False] * 400 + [True] * 400:
-    ticks = rng.choice([1, 30, 180, 1000, 1000, 90000, MAX_TICKS])
-    clip, rate, mark = make_clip(rng, ticks, either), rng.choice(STANDARD), rng.choice("::;")
-    if mark == ";":
-        rate = Fraction(rng.choice([30000, 60000]), 1001)
-    start = rng.choice([0, -5, 60 * math.ceil(rate) - 5, rng.randrange(10**7)])
-    seen += check_edit_list(clip, ticks, rate, start, mark, either)
 
-for words in [" to ", " hold ", "00:01:00;02", "00:01:00;04", ":119 ", "held 0, skipped 0\n", ", backward 2\n"]:
-    assert words in seen, words
+def compare_edit_lists(rng):
+    seen = ""
+    for either in [False] * 400 + [True] * 400:
+        ticks = rng.choice([1, 30, 180, 1000, 1000, 90000, MAX_TICKS])
+        clip, rate, mark = make_clip(rng, ticks, either), rng.choice(STANDARD), rng.choice("::;")
+        if mark == ";":
+            rate = Fraction(rng.choice([30000, 60000]), 1001)
+        start = rng.choice([0, -5, 60 * math.ceil(rate) - 5, rng.randrange(10**7)])
+        seen += check_edit_list(clip, ticks, rate, start, mark, either)
 
-for either in [False] * 400 + [True] * 400:
-    ticks, new_ticks = (rng.choice([180, 600, 1000, 1000, 90000, MAX_TICKS]) for _ in "ab")
-    clip = make_shot(rng, ticks) + make_clip(rng, ticks, either) + make_shot(rng, ticks)
-    check_report(rng, clip, ticks, new_ticks, either, snap=True)
+    for words in [" to ", " hold ", "00:01:00;02", "00:01:00;04", ":119 ", "held 0, skipped 0\n", ", backward 2\n"]:
+        assert words in seen, words
 
-# Each standard rate has to be passed over because it doesn't fit, and be snapped to if it can. Where a
-# whole rate fits, the stretch's own is whole too, and only 99 is nearest to another whole rate.
-assert snaps == {(r, False) for r in STANDARD} | {(r, True) for r in STANDARD if r.denominator > 1 or r == 100}
 
-# Shots at the timeline's rate, with pauses or backward steps between, where a tick is a place or more.
-for either in [False] * 200 + [True] * 200:
-    rate = rng.choice(STANDARD)
-    ticks, clip = rng.choice([1, 10, 25, math.ceil(rate) - 1, math.ceil(rate)]), []
-    for _ in range(3):
-        start = (clip[-1] if clip else 0) + Fraction(rng.randint(-100, 200), 24)
-        clip += [rounded(start + n * ticks / rate) for n in range(rng.randint(1, 40)) if n == 0 or rng.random() > 0.03]
-    check_edit_list(clip, ticks, rate, 0, ":", either)
+def snaps_tried(found, either):
+    """Yields each standard rate that's nearest to a stretch's own, and whether the stretch was snapped."""
+    for stretch in found:
+        if stretch.own and stretch.own not in STANDARD and (near := near_standards(stretch.own)):
+            yield near[0], snapped(stretch, either) != stretch.own
+
+
+def compare_snapped_reports(rng):
+    snaps = set()
+    for either in [False] * 400 + [True] * 400:
+        ticks, new_ticks = (rng.choice([180, 600, 1000, 1000, 90000, MAX_TICKS]) for _ in "ab")
+        clip = make_shot(rng, ticks) + make_clip(rng, ticks, either) + make_shot(rng, ticks)
+        found, _ = check_report(rng, clip, ticks, new_ticks, either, snap=True)
+        snaps.update(snaps_tried(found, either))
+
+    # Each standard rate has to be passed over because it doesn't fit, and be snapped to if it can. Where a
+    # whole rate fits, the stretch's own is whole too, and only 99 is nearest to another whole rate.
+    assert snaps == {(r, False) for r in STANDARD} | {(r, True) for r in STANDARD if r.denominator > 1 or r == 100}
+
+
+def compare_edit_lists_with_long_ticks(rng):
+    """Shots at the timeline's rate, with pauses or backward steps between, where a tick is a place or more."""
+    for either in [False] * 200 + [True] * 200:
+        rate = rng.choice(STANDARD)
+        ticks, clip = rng.choice([1, 10, 25, math.ceil(rate) - 1, math.ceil(rate)]), []
+        for _ in range(3):
+            start = (clip[-1] if clip else 0) + Fraction(rng.randint(-100, 200), 24)
+            count = rng.randint(1, 40)
+            clip += [rounded(start + n * ticks / rate) for n in range(count) if n == 0 or rng.random() > 0.03]
+        check_edit_list(clip, ticks, rate, 0, ":", either)
+
+
+compare_reports(random.Random(1))
+compare_edit_lists(random.Random(2))
+compare_snapped_reports(random.Random(3))
+compare_edit_lists_with_long_ticks(random.Random(4))
