@@ -1,7 +1,7 @@
 #!/usr/bin/env python3
 # Checks the printed report against the rules in NOTES.md, with Python's exact fractions, on clips
 # whose numbers go up to the limits.
-import math, os, random, re, subprocess
+import contextlib, math, os, random, re, subprocess
 from fractions import Fraction
 
 MAX_TIME, MAX_TICKS = 4 * 10**18, 2**32 - 1
@@ -82,26 +82,35 @@ def check(times, ticks, new_ticks, either, snap=False):
     return re.findall(r"^(?:stretch|  possible|  likely).*", report, re.M)
 
 
-rng = random.Random(1)
-for either in [False] * 400 + [True] * 400:
-    ticks, new_ticks = (rng.choice([1, 1000, 90000, MAX_TICKS, rng.randint(1, MAX_TICKS)]) for _ in "ab")
-    clip = make_clip(rng, either)
+@contextlib.contextmanager
+def naming_failure(*case):
     try:
-        if clip:
-            check(clip, ticks, new_ticks, either)
+        yield
     except Exception:
-        print("failed on", ticks, new_ticks, either, clip)
+        print("failed on", *case)
         raise
 
-# Snapping breaks none of the other rules, whether or not the rate that's near fits.
-for either in [False] * 200 + [True] * 200:
-    ticks, clip = rng.choice([180, 600, 1000, 1000, 90000, MAX_TICKS]), []
-    for _ in range(3):
-        rate = rng.choice(STANDARD) * (1 + Fraction(rng.randint(-12, 12), rng.choice([1000, 100000])))
-        start = rng.randint(-MAX_TIME, MAX_TIME - 2 * ticks) + Fraction(rng.randrange(12), 12)
-        clip += [rounded(start + n * ticks / rate) for n in range(25) if n == 0 or rng.random() > 0.1]
-    try:
-        assert check(clip, ticks, 90000, either, snap=True) == check(clip, ticks, 90000, either)
-    except Exception:
-        print("failed with --snap on", ticks, either, clip)
-        raise
+
+def check_reports(rng):
+    for either in [False] * 400 + [True] * 400:
+        ticks, new_ticks = (rng.choice([1, 1000, 90000, MAX_TICKS, rng.randint(1, MAX_TICKS)]) for _ in "ab")
+        if clip := make_clip(rng, either):
+            with naming_failure(ticks, new_ticks, either, clip):
+                check(clip, ticks, new_ticks, either)
+
+
+def check_snapped_reports(rng):
+    """Snapping breaks none of the other rules, whether or not the rate that's near fits."""
+    for either in [False] * 200 + [True] * 200:
+        ticks, clip = rng.choice([180, 600, 1000, 1000, 90000, MAX_TICKS]), []
+        for _ in range(3):
+            rate = rng.choice(STANDARD) * (1 + Fraction(rng.randint(-12, 12), rng.choice([1000, 100000])))
+            start = rng.randint(-MAX_TIME, MAX_TIME - 2 * ticks) + Fraction(rng.randrange(12), 12)
+            clip += [rounded(start + n * ticks / rate) for n in range(25) if n == 0 or rng.random() > 0.1]
+        with naming_failure("--snap", ticks, either, clip):
+            assert check(clip, ticks, 90000, either, snap=True) == check(clip, ticks, 90000, either)
+
+
+generator = random.Random(1)
+check_reports(generator)
+check_snapped_reports(generator)
