@@ -21,6 +21,10 @@ pub data Settings {
   snap: Bool = false,
 }
 
+// One stretch's part of the report. `done` frames of the clip come before it, and `rate_lines` has
+// its lines about rates and offsets.
+pub data Section { stretch: Stretch, number: Size, done: Size, rate_lines: Text }
+
 // Prints the report. The result is only for claims, and has what it printed about each stretch.
 pub fn write(times: [Time], settings: Settings) -> ProofOnly<List<Section>> {
   proved require times.size <= max_frames
@@ -30,19 +34,7 @@ pub fn write(times: [Time], settings: Settings) -> ProofOnly<List<Section>> {
 
   // Each stretch is the one that `first_stretch` finds after those before it, and is snapped just
   // when that was asked for.
-  claim if succeeds {
-    every at, section in result {
-      section.follows(result[..at])
-        and section.done < times.size
-        and section.stretch
-          == if settings.snap {
-            first_stretch(times[section.done..], settings.ticks, settings.halves).snapped()
-          } else {
-            first_stretch(times[section.done..], settings.ticks, settings.halves)
-          }
-        and (settings.show == :times or section.rates == rates_text(section.stretch))
-    }
-  }
+  claim if succeeds { are_sections_of(result, times, settings) }
 
   // Snapping moves neither a stretch's ends nor its drops.
   claim if succeeds {
@@ -66,81 +58,51 @@ pub fn write(times: [Time], settings: Settings) -> ProofOnly<List<Section>> {
     invariant 0 <= number <= done <= times.size
     invariant number == sections.size and done == frames_in(sections)
     invariant sections.flat_map(section => section.times()) == times[..done]
-    invariant every at, section in sections {
-      section.follows(sections[..at])
-        and section.done < times.size
-        and section.stretch
-          == if settings.snap {
-            first_stretch(times[section.done..], settings.ticks, settings.halves).snapped()
-          } else {
-            first_stretch(times[section.done..], settings.ticks, settings.halves)
-          }
-        and (settings.show == :times or section.rates == rates_text(section.stretch))
-    }
-
+    invariant are_sections_of(sections, times, settings)
     invariant has_written(pending, sections.flat_map(section => section.text(settings)))
 
     var stretch = first_stretch(times[done..], settings.ticks, settings.halves)
     if settings.snap { stretch = stretch.snapped() }
     number += 1
-    rates = if settings.show == :times { "" } else { rates_text(stretch) }
-    write_section(edit pending, stretch, number, done, rates, settings)
-    spec sections = sections + [Section { stretch, number, done, rates }]
-    done += stretch.frames.size
+    rate_lines = if settings.show == :times { "" } else { rates_text(stretch) }
+    section = Section { stretch, number, done, rate_lines }
+    write_section(edit pending, section, settings)
+    spec sections = sections + [section]
+    done += section.stretch.frames.size
   }
 
   io.write_stdout(pending)
   proof_only(sections)
 }
 
-fn write_section(
-  edit pending: List<u8>,
-  stretch: Stretch,
-  number: Size,
-  done: Size,
-  rates: Str,
-  settings: Settings,
-) {
-  claim if succeeds {
-    has_written(pending, old pending + Section { stretch, number, done, rates }.text(settings))
-  }
+fn write_section(edit pending: List<u8>, section: Section, settings: Settings) {
+  claim if succeeds { has_written(pending, old pending + section.text(settings)) }
 
-  if settings.show != :times {
-    write_findings(edit pending, stretch, number, done, rates, settings.show)
-  }
-
+  if settings.show != :times { write_findings(edit pending, section, settings.show) }
   match settings.show {
     :all => {
       pending.extend("  times at {settings.new_ticks} ticks a second:\n")
-      write_times(edit pending, stretch, settings.new_ticks, "    ")
+      write_times(edit pending, section.stretch, settings.new_ticks, "    ")
     }
     :stretches => {}
-    :times => write_times(edit pending, stretch, settings.new_ticks, "")
+    :times => write_times(edit pending, section.stretch, settings.new_ticks, "")
   }
 }
 
-fn write_findings(
-  edit pending: List<u8>,
-  stretch: Stretch,
-  number: Size,
-  done: Size,
-  rates: Str,
-  show: Show,
-) {
-  claim if succeeds {
-    has_written(pending, old pending + Section { stretch, number, done, rates }.findings(show))
-  }
+fn write_findings(edit pending: List<u8>, section: Section, show: Show) {
+  claim if succeeds { has_written(pending, old pending + section.findings(show)) }
 
-  pending.extend(heading(stretch.frames, number, done))
-  pending.extend(rates)
-  write_drops(edit pending, stretch.frames, done)
+  stretch = section.stretch
+  pending.extend(heading(stretch.frames, section.number, section.done))
+  pending.extend(section.rate_lines)
+  write_drops(edit pending, stretch.frames, section.done)
   spec before_halves = old pending
-    + Section { stretch, number, done, rates }.heading()
-    + rates.bytes
-    + drop_lines(stretch.frames, done, stretch.frames.size)
+    + section.heading()
+    + section.rate_lines.bytes
+    + drop_lines(stretch.frames, section.done, stretch.frames.size)
   prove has_written(pending, before_halves)
-  write_halves(edit pending, stretch, done, show)
-  prove has_written(pending, before_halves + halves_line(stretch, done, show))
+  write_halves(edit pending, stretch, section.done, show)
+  prove has_written(pending, before_halves + halves_line(stretch, section.done, show))
   print_if_full(edit pending)
 }
 

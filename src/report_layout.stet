@@ -1,9 +1,21 @@
 // What a report is made of. Only claims use this.
 part of report
 
-// One stretch's part of the report. `done` frames of the clip come before it, and `rates` has its
-// lines about rates and offsets.
-pub spec data Section { stretch: Stretch, number: Int, done: Int, rates: [u8] }
+// Whether each has the stretch that `first_stretch` finds after those before it, snapped just when
+// that was asked for, and that stretch's lines about rates.
+spec fn are_sections_of(sections: [Section], times: [Time], settings: Settings) -> Bool {
+  every at, section in sections {
+    section.follows(sections[..at])
+      and section.done < times.size
+      and section.stretch
+        == if settings.snap {
+          first_stretch(times[section.done..], settings.ticks, settings.halves).snapped()
+        } else {
+          first_stretch(times[section.done..], settings.ticks, settings.halves)
+        }
+      and (settings.show == :times or section.rate_lines == rates_text(section.stretch))
+  }
+}
 
 spec fn Section.times(self) -> [Time] { @stretch.frames.map(frame => frame.time) }
 
@@ -30,7 +42,10 @@ spec fn Section.text(self, settings: Settings) -> [u8] {
 // All that comes before its new times.
 spec fn Section.findings(self, show: Show) -> [u8] {
   frames = @stretch.frames
-  @heading() + @rates + drop_lines(frames, @done, frames.size) + halves_line(@stretch, @done, show)
+  @heading()
+    + @rate_lines.bytes
+    + drop_lines(frames, @done, frames.size)
+    + halves_line(@stretch, @done, show)
 }
 
 spec fn Section.heading(self) -> [u8] {
