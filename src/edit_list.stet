@@ -5,34 +5,22 @@ part edit_list_layout
 
 import io
 import ./cuts { Cut, Cutter, are_cuts_of }
-import ./frames { Halves, TicksPerSecond, Time, max_frames }
+import ./frames { Time, max_frames }
 import ./output { has_written, print_if_full }
-import ./placer { Place, Placer, Settings }
-import ./stretches { first_stretch }
+import ./placer { Place, Placer, TimelineSettings }
 import ./timecode { Labels }
 
 // Prints the edit list. The result is only for claims, and has what it was made from.
-pub fn write(
-  times: [Time],
-  labels: Labels,
-  ticks: TicksPerSecond,
-  halves: Halves,
-) -> ProofOnly<EditList> {
-  proved require 0 < times.size <= max_frames
-  spec given = Settings { rate: labels.rate, ticks, halves }
+pub fn write(times: [Time], labels: Labels, settings: TimelineSettings) -> ProofOnly<EditList> {
+  proved require 0 < times.size <= max_frames, settings.rate == labels.rate
 
   // Each frame goes where the rules say, and so is in sync, as any Placer's is.
   claim if succeeds {
-    result.steps.size == times.size and are_steps_of(result.steps, times, given)
+    result.steps.size == times.size and are_steps_of(result.steps, times, settings)
   }
 
   // The stretches are the report's, and each follows the timeline's rate if it can.
-  claim if succeeds {
-    every step in result.steps {
-      step.cursor.stretch == first_stretch(times[step.cursor.done..], ticks, halves)
-        and step.cursor.timing == step.cursor.stretch.timing_preferring(labels.rate)
-    }
-  }
+  claim if succeeds { have_reported_stretches(result.steps, times, settings) }
 
   // The cuts cover every place once, in order, and show the last frame that went there.
   claim if succeeds {
@@ -40,7 +28,7 @@ pub fn write(
   }
 
   // A clip that kept the rate is played whole, and so is one that only has jitter.
-  claim if succeeds and (given.is_perfect_clip(times) or given.is_jittery_clip(times)) {
+  claim if succeeds and settings.is_whole_clip(times) {
     result.cuts == [Cut { place: 0, first: 1, last: times.size }]
   }
 
@@ -50,7 +38,6 @@ pub fn write(
   // It only fails if its output is lost.
   claim fails == (io.write_stdout failed _)
 
-  settings = Settings { rate: labels.rate, ticks, halves }
   var placer = Placer(times, settings), cutter = Cutter(), pending = List<u8>(), backward = 0
   spec var steps: List<Placer> = [placer]
   for count in 1..times.size {
@@ -59,13 +46,9 @@ pub fn write(
       and placer.cursor.is_in(times)
       and placer.settings == settings
     invariant are_steps_of(steps, times, settings)
-    invariant every step in steps {
-      step.cursor.stretch == first_stretch(times[step.cursor.done..], ticks, halves)
-        and step.cursor.timing == step.cursor.stretch.timing_preferring(labels.rate)
-    }
-
+    invariant have_reported_stretches(steps, times, settings)
     invariant cutter.places == steps.map(step => step.place)
-    invariant if settings.is_perfect_clip(times) or settings.is_jittery_clip(times) {
+    invariant if settings.is_whole_clip(times) {
       placer.is_playing_whole(times) and cutter.ended == [] and cutter.open.first == 1
     }
 

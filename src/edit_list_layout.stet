@@ -5,13 +5,21 @@ part of edit_list
 pub spec data EditList { steps: List<Placer>, cuts: List<Cut> }
 
 // Whether they have the clip's frames, in order, each placed after the one before it.
-spec fn are_steps_of(steps: [Placer], times: [Time], settings: Settings) -> Bool {
+spec fn are_steps_of(steps: [Placer], times: [Time], settings: TimelineSettings) -> Bool {
   steps.size > 0
     and steps[0].is_first(times, settings)
     and (every at, step in steps { step.cursor.index() == at and step.cursor.is_in(times) })
     and every at in 1..steps.size {
       steps[at].follows(steps[at - 1]) and steps[at - 1].place <= steps[at].place
     }
+}
+
+spec fn have_reported_stretches(
+  steps: [Placer],
+  times: [Time],
+  settings: TimelineSettings,
+) -> Bool {
+  every step in steps { step.cursor.has_reported_stretch(times, settings) }
 }
 
 spec fn EditList.text(self, times: [Time], labels: Labels) -> [u8] {

@@ -6,9 +6,10 @@ import cli
 import io
 import ./edit_list
 import ./frames { Halves, TicksPerSecond, Time }
+import ./placer { TimelineSettings }
 import ./report
-import ./timecode { Labels, Timecode, midnight }
 import ./standards { StandardRate }
+import ./timecode { Labels, Timecode, midnight }
 import ./timestamps
 
 // Recovers the exact frame rate behind rounded timestamps, and marks where it changes.
@@ -54,7 +55,7 @@ fn main() -> u8 {
     io.Reader.each_line returned _ and timestamps.read_line never failed
   }
 
-  claim before edit_list.write(_, _, _, _) {
+  claim before edit_list.write(_, _, _) {
     io.Reader.each_line returned _ and timestamps.read_line never failed
   }
 
@@ -71,12 +72,13 @@ fn main() -> u8 {
   }
 
   // So does the edit list.
-  claim before edit_list.write(_, labels, ticks, halves) {
+  claim before edit_list.write(_, labels, used) {
     any cli.read<Options>(_) returned given {
       given.timeline == labels.rate
         and labels.start == (given.start else midnight)
-        and ticks == given.ticks
-        and halves == given.halves
+        and used.rate == labels.rate
+        and used.ticks == given.ticks
+        and used.halves == given.halves
     }
   }
 
@@ -104,7 +106,11 @@ fn main() -> u8 {
 
   {
     if timeline is some(labels) {
-      _ = edit_list.write(times, labels, options.ticks, options.halves)
+      _ = edit_list.write(times, labels, TimelineSettings {
+        rate: labels.rate,
+        ticks: options.ticks,
+        halves: options.halves,
+      })
     } else {
       _ = report.write(times, report.Settings {
         ticks: options.ticks,

@@ -10,18 +10,18 @@ import ./stretches { Stretch, first_stretch, never_goes_backward }
 import ./standards { StandardRate }
 import ./timing { Timing }
 
-pub data Settings { rate: StandardRate, ticks: TicksPerSecond, halves: Halves }
+pub data TimelineSettings { rate: StandardRate, ticks: TicksPerSecond, halves: Halves }
 
 // Whether a tick is one place, and halves go up. Then a clip at the timeline's rate steps by
 // exactly a tick, so any other step shows just where frames were lost or added.
-fn Settings.ticks_are_places(self) -> Bool {
+fn TimelineSettings.ticks_are_places(self) -> Bool {
   claim result == @places_by_timestamp()
 
   @halves == :up and @rate.frames == @ticks * Int(@rate.seconds)
 }
 
 // Whether a tick is longer than a place.
-fn Settings.ticks_are_long(self) -> Bool {
+fn TimelineSettings.ticks_are_long(self) -> Bool {
   claim result == @has_long_ticks()
 
   @rate.frames > @ticks * Int(@rate.seconds)
@@ -29,8 +29,8 @@ fn Settings.ticks_are_long(self) -> Bool {
 
 // The placer measures time in subticks, which are small enough that a tick and a tenth of a place
 // are each a whole number of them.
-fn Settings.subticks_per_tick(self) -> u32 { u32(10 * @rate.frames) }
-fn Settings.subticks_per_tenth(self) -> Int { @ticks * Int(@rate.seconds) }
+fn TimelineSettings.subticks_per_tick(self) -> u32 { u32(10 * @rate.frames) }
+fn TimelineSettings.subticks_per_tenth(self) -> Int { @ticks * Int(@rate.seconds) }
 
 // The place that others are counted from. It stands for a timestamp plus a few subticks.
 pub data Origin { place: Place, time: Time, subticks: Subticks = 0 }
@@ -38,7 +38,7 @@ type Subticks = Int where -600_000 <= it <= 600_000  // That's half a tick at 12
 
 // Returns the origin for a frame that places are counted from. Where a tick is longer than a place,
 // the frame's timestamp can be many places from when it was taken.
-fn Settings.origin(self, place: Place, timing: Timing, frame: Frame) -> Origin {
+fn TimelineSettings.origin(self, place: Place, timing: Timing, frame: Frame) -> Origin {
   proved require timing.clock().stamps(frame.slot, frame.time, :either)
   claim result.place == place and @stands_for(result, timing, frame)
   claim @is_in_sync(0, frame.time, result)
@@ -60,7 +60,7 @@ pub type Place = i128 where 0 <= it <= max_place
 
 // Goes through a clip one frame at a time. `place` is where the cursor's frame goes.
 pub type Placer {
-  pub readonly settings: Settings,
+  pub readonly settings: TimelineSettings,
   pub readonly cursor: Cursor,
   pub readonly origin: Origin,
   pub readonly place: Place,
@@ -76,15 +76,11 @@ pub type Placer {
   }
 
 // Begins with the clip's first frame.
-pub fn Placer.new(times: [Time], settings: Settings) -> Placer {
+pub fn Placer.new(times: [Time], settings: TimelineSettings) -> Placer {
   proved require 0 < times.size <= max_frames
-  spec first = result.cursor
-  claim result.is_first(times, settings) and first.is_in(times)
-  claim first.stretch == first_stretch(times, settings.ticks, settings.halves)
-  claim first.timing == first.stretch.timing_preferring(settings.rate)
-  claim if settings.is_perfect_clip(times) or settings.is_jittery_clip(times) {
-    result.is_playing_whole(times)
-  } by {
+  claim result.is_first(times, settings) and result.cursor.is_in(times)
+  claim result.cursor.has_reported_stretch(times, settings)
+  claim if settings.is_whole_clip(times) { result.is_playing_whole(times) } by {
     whole_clip_begins(result, times, settings)
   }
 
@@ -97,11 +93,7 @@ pub fn Placer.new(times: [Time], settings: Settings) -> Placer {
 pub fn Placer.advance(edit self, times: [Time]) {
   proved require @cursor.index() + 1 < times.size <= max_frames, @cursor.is_in(times)
   claim @cursor.is_in(times) and @follows(old self) and old @place <= @place
-  claim if @cursor.at == 0 {
-    @cursor.stretch == first_stretch(times[@cursor.done..], @settings.ticks, @settings.halves)
-      and @cursor.timing == @cursor.stretch.timing_preferring(@settings.rate)
-  }
-
+  claim if @cursor.at == 0 { @cursor.has_reported_stretch(times, @settings) }
   claim if (old self).is_playing_whole(times) { @is_playing_whole(times) } by {
     perfect_clip_goes_on(old self, self, times)
     jittery_clip_goes_on(old self, self, times)
@@ -131,7 +123,7 @@ pub fn Placer.advance(edit self, times: [Time]) {
 
 // Returns the first of `next` and `after_drops` that's at most 0.7 of a place from the frame's
 // exact time, or else the nearest place, with halves going up. All count from the origin's place.
-fn Settings.settle(
+fn TimelineSettings.settle(
   self,
   next: i128,
   after_drops: i128,

@@ -9,7 +9,7 @@ fn places(
   ticks: TicksPerSecond = 1000,
   halves: Halves = :up,
 ) -> List<i128> {
-  settings = Settings {
+  settings = TimelineSettings {
     rate: StandardRate.read(rate) else panic("that isn't a rate"),
     ticks,
     halves,

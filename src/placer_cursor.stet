@@ -18,24 +18,20 @@ pub type Cursor {
 
 // Begins the stretch that comes after the first `done` frames. It's inline because a clip can
 // have a stretch for every frame.
-inline fn Cursor.new(times: [Time], done: Size, settings: Settings) -> Cursor {
+inline fn Cursor.new(times: [Time], done: Size, settings: TimelineSettings) -> Cursor {
   proved require done < times.size <= max_frames
   claim result.done == done and result.at == 0 and result.is_in(times)
-  claim result.stretch == first_stretch(times[done..], settings.ticks, settings.halves)
-  claim result.timing == result.stretch.timing_preferring(settings.rate)
+  claim result.has_reported_stretch(times, settings)
 
   stretch = first_stretch(times[done..], settings.ticks, settings.halves)
   timing = stretch.timing_preferring(settings.rate)
   Cursor { stretch, timing, done, at: 0 }
 }
 
-fn Cursor.advance(edit self, times: [Time], settings: Settings) {
+fn Cursor.advance(edit self, times: [Time], settings: TimelineSettings) {
   proved require @index() + 1 < times.size <= max_frames, @is_in(times)
   claim @is_in(times) and @follows(old self)
-  claim if @at == 0 {
-    @stretch == first_stretch(times[@done..], settings.ticks, settings.halves)
-      and @timing == @stretch.timing_preferring(settings.rate)
-  }
+  claim if @at == 0 { @has_reported_stretch(times, settings) }
 
   if @at + 1 < @stretch.frames.size {
     @at += 1
@@ -53,6 +49,14 @@ pub spec fn Cursor.index(self) -> Int { @done + @at }
 pub spec fn Cursor.is_in(self, times: [Time]) -> Bool {
   @done + @stretch.frames.size <= times.size
     and every at, frame in @stretch.frames { frame.time == times[@done + at] }
+}
+
+// Whether its stretch is the one that the report has there, and follows the timeline's rate if it
+// can.
+pub spec fn Cursor.has_reported_stretch(self, times: [Time], settings: TimelineSettings) -> Bool {
+  @done < times.size
+    and @stretch == first_stretch(times[@done..], settings.ticks, settings.halves)
+    and @timing == @stretch.timing_preferring(settings.rate)
 }
 
 // Whether it has the frame after `previous`'s, in the same stretch unless that has ended.

@@ -26,14 +26,14 @@ proof fn rounding_changes_nothing(
     < (10 * rounded + 5) * tenth * scale
 }
 
-proof fn span_is_limited(settings: Settings, places: Int, time: Time, origin: Origin) {
+proof fn span_is_limited(settings: TimelineSettings, places: Int, time: Time, origin: Origin) {
   require settings.is_in_sync(places, time, origin)
   claim places <= max_span
 }
 
 // A frame that's kept at the previous frame's place is still in sync, since it's no earlier.
 proof fn later_is_in_sync(
-  settings: Settings,
+  settings: TimelineSettings,
   previous: Int,
   previous_time: Int,
   places: Int,

@@ -2,19 +2,19 @@
 part of placer
 
 // How long a tick and a place are, in the same unit.
-spec fn Settings.tick_length(self) -> Int { @rate.frames }
-spec fn Settings.place_length(self) -> Int { @rate.seconds * @ticks }
+spec fn TimelineSettings.tick_length(self) -> Int { @rate.frames }
+spec fn TimelineSettings.place_length(self) -> Int { @rate.seconds * @ticks }
 
-spec fn Settings.has_long_ticks(self) -> Bool { @tick_length() > @place_length() }
+spec fn TimelineSettings.has_long_ticks(self) -> Bool { @tick_length() > @place_length() }
 
 // Whether a tick is one place and halves go up, so that timestamps alone say where frames go.
-spec fn Settings.places_by_timestamp(self) -> Bool {
+spec fn TimelineSettings.places_by_timestamp(self) -> Bool {
   @tick_length() == @place_length() and @halves == :up
 }
 
 // Whether so many places after the origin's is within 0.7 of a place and half a tick of a
 // timestamp.
-pub spec fn Settings.is_in_sync(self, places: Int, time: Int, origin: Origin) -> Bool {
+pub spec fn TimelineSettings.is_in_sync(self, places: Int, time: Int, origin: Origin) -> Bool {
   place = @place_length()
   tick = @tick_length()
   late = 10 * (places * place - (time - origin.time) * tick) + origin.subticks
@@ -22,7 +22,7 @@ pub spec fn Settings.is_in_sync(self, places: Int, time: Int, origin: Origin) ->
 }
 
 // How many places a slot's exact time is after the time that the origin stands for.
-spec fn Settings.position(self, clock: SteadyClock, slot: Int, origin: Origin) -> Ratio {
+spec fn TimelineSettings.position(self, clock: SteadyClock, slot: Int, origin: Origin) -> Ratio {
   elapsed = clock.start + slot * clock.period - origin.time * clock.scale
   Ratio {
     numerator: 10 * elapsed * @tick_length() - origin.subticks * clock.scale,
@@ -32,7 +32,7 @@ spec fn Settings.position(self, clock: SteadyClock, slot: Int, origin: Origin) -
 
 // Whether the origin stands for the frame's exact time, where a tick is longer than a place and the
 // frame follows the timeline's rate, or otherwise for its timestamp.
-spec fn Settings.stands_for(self, origin: Origin, timing: Timing, frame: Frame) -> Bool {
+spec fn TimelineSettings.stands_for(self, origin: Origin, timing: Timing, frame: Frame) -> Bool {
   origin.time == frame.time
     and if @has_long_ticks() and timing.rate == @rate {
       @position(timing.clock(), frame.slot, origin).numerator == 0
@@ -56,7 +56,7 @@ spec fn nearest(exact: Ratio) -> Int {
 
 pub spec fn Placer.frame(self) -> Frame { @cursor.stretch.frames[@cursor.at] }
 
-pub spec fn Placer.is_first(self, times: [Time], settings: Settings) -> Bool {
+pub spec fn Placer.is_first(self, times: [Time], settings: TimelineSettings) -> Bool {
   @settings == settings
     and @cursor.index() == 0
     and @place == 0

@@ -3,7 +3,7 @@
 part of placer
 
 // Whether the clip kept the timeline's rate and lost nothing.
-pub spec fn Settings.is_perfect_clip(self, times: [Time]) -> Bool {
+pub spec fn TimelineSettings.is_perfect_clip(self, times: [Time]) -> Bool {
   any clock: SteadyClock {
     clock.has_rate(@rate.ratio(), @ticks)
       and every at in 0..times.size { clock.stamps(at, times[at], @halves) }
@@ -21,7 +21,7 @@ pub spec fn Placer.is_playing_perfect_clip(self, times: [Time]) -> Bool {
 }
 
 // Whether so many places are within 0.7 of a place, less half a tick, of so many ticks.
-spec fn Settings.is_jitter(self, places: Int, ticks: Int) -> Bool {
+spec fn TimelineSettings.is_jitter(self, places: Int, ticks: Int) -> Bool {
   place = @place_length()
   tick = @tick_length()
   10 * (places * place - ticks * tick).abs() <= 7 * place - 5 * tick
@@ -29,7 +29,7 @@ spec fn Settings.is_jitter(self, places: Int, ticks: Int) -> Bool {
 
 // Whether the clip never goes backward, and its timestamps, counted from the first, are at
 // consecutive places but for jitter.
-pub spec fn Settings.is_jittery_clip(self, times: [Time]) -> Bool {
+pub spec fn TimelineSettings.is_jittery_clip(self, times: [Time]) -> Bool {
   (every at in 1..times.size { times[at - 1] <= times[at] })
     and every at in 0..times.size { @is_jitter(at, times[at] - times[0]) }
 }
@@ -43,11 +43,16 @@ pub spec fn Placer.is_playing_jittery_clip(self, times: [Time]) -> Bool {
     and @place == @cursor.index()
 }
 
+// Whether it's either kind of clip, and so has to be played whole.
+pub spec fn TimelineSettings.is_whole_clip(self, times: [Time]) -> Bool {
+  @is_perfect_clip(times) or @is_jittery_clip(times)
+}
+
 pub spec fn Placer.is_playing_whole(self, times: [Time]) -> Bool {
   @is_playing_perfect_clip(times) or @is_playing_jittery_clip(times)
 }
 
-pub proof fn whole_clip_begins(first: Placer, times: [Time], settings: Settings) {
+pub proof fn whole_clip_begins(first: Placer, times: [Time], settings: TimelineSettings) {
   require 0 < times.size <= max_frames, first.is_first(times, settings)
   require first.cursor.stretch == first_stretch(times, settings.ticks, settings.halves)
   require first.cursor.timing == first.cursor.stretch.timing_preferring(settings.rate)
@@ -96,14 +101,14 @@ pub proof fn jittery_clip_goes_on(previous: Placer, next: Placer, times: [Time])
 
 // The origin stands for the frame's exact time, or else for a timestamp that's at most half a tick
 // from that, and so at most half a place.
-proof fn origin_is_near(settings: Settings, timing: Timing, frame: Frame, origin: Origin) {
+proof fn origin_is_near(settings: TimelineSettings, timing: Timing, frame: Frame, origin: Origin) {
   require timing.rate == settings.rate, settings.stands_for(origin, timing, frame)
   require timing.clock().stamps(frame.slot, frame.time, :either)
   claim is_near(0, settings.position(timing.clock(), frame.slot, origin))
 }
 
 // At the timeline's own rate, each frame is as far from its place as the first is from the origin.
-proof fn steady_is_near(settings: Settings, timing: Timing, origin: Origin, slot: Int) {
+proof fn steady_is_near(settings: TimelineSettings, timing: Timing, origin: Origin, slot: Int) {
   require timing.rate == settings.rate, timing.ticks_per_second == settings.ticks
 
   spec first = settings.position(timing.clock(), 0, origin)
@@ -113,7 +118,7 @@ proof fn steady_is_near(settings: Settings, timing: Timing, origin: Origin, slot
 
 // A frame's exact time is within half a tick of its timestamp, whichever clock it follows.
 proof fn jitter_is_near(
-  settings: Settings,
+  settings: TimelineSettings,
   clock: SteadyClock,
   frame: Frame,
   origin: Origin,
@@ -132,14 +137,14 @@ proof fn steady_ticks_are_slots(timing: Timing, from: Frame, to: Frame) {
   claim to.time - from.time == to.slot - from.slot
 }
 
-proof fn ticks_leave_no_jitter(settings: Settings, places: Int, ticks: Int) {
+proof fn ticks_leave_no_jitter(settings: TimelineSettings, places: Int, ticks: Int) {
   require settings.places_by_timestamp()
   claim if settings.is_jitter(places, ticks) { places == ticks }
 }
 
 // Where a tick is longer than a place, the jitter that's allowed is less than half a tick. So the
 // timeline's rate, from the first timestamp on, gives back them all.
-proof fn long_ticks_hide_jitter(settings: Settings, times: [Time]) {
+proof fn long_ticks_hide_jitter(settings: TimelineSettings, times: [Time]) {
   require times.size > 0
   claim if settings.has_long_ticks() and settings.is_jittery_clip(times) {
     settings.is_perfect_clip(times)
