@@ -70,9 +70,6 @@ pub proof fn perfect_clip_goes_on(previous: Placer, next: Placer, times: [Time])
   claim if previous.is_playing_perfect_clip(times) { next.is_playing_perfect_clip(times) }
 
   if not previous.is_playing_perfect_clip(times) { return }
-  prove next.cursor.stretch == previous.cursor.stretch
-    and next.cursor.timing == previous.cursor.timing
-  prove next.frame().slot == next.cursor.at and previous.frame().slot + 1 == next.cursor.at
   never_goes_backward(
     next.cursor.timing.clock(),
     previous.frame(),
