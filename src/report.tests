@@ -88,7 +88,7 @@ expect new_times(film(7, 18_007), 1000, 90_000)
 // A dropped frame gets no time, and a frame on its own keeps its timestamp's moment.
 expect new_times([0, 33, 67, 133, -5], 1000, 300) == "0\n10\n20\n40\n-1\n"
 
-// Where a timestamp repeats between stretches, the new times can step back. See NOTES.md.
+// Where a timestamp repeats between stretches, the new times can step back. See README.md's Limits.
 expect new_times([0, 33, 67, 100, 133, 133, 166, 200], 1000, 90_000)
   == as_lines([0, 3000, 6000, 9000, 12_000, 11_970, 14_970, 17_970])
 
